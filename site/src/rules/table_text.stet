@@ -1,0 +1,143 @@
+// Reads a table from plain text, which has a line for each level, from the one that goes first.
+//
+//     language: Sprout
+//     prefix: negative -
+//     left: times *, divided by /
+import ./operators { Entry, Kind, Table }
+import ./words
+
+// The number of questions grows as the square of this, and a link can carry any table.
+pub const max_operators = 60
+
+// Every question calls its values by these names, so no operator's name may have them.
+const value_names: List<Text> = ["x", "y", "z"]
+
+pub type Flaw =
+  | unknown_kind
+  | no_direction
+  | no_operators
+  | unnamed(symbol: Text)
+  | symbol_inside_name(written: Text)
+  | brackets(name: Text)
+  | names_a_value(name: Text)
+  | name_taken(name: Text)
+  | symbol_taken(symbol: Text, by: Text)
+  | heard_two_ways(name: Text, first: Text, second: Text)
+  | too_many
+  | nothing_to_ask
+
+// Lines count from 1. A flaw of the whole table has no line.
+pub data Problem { line: Int?, flaw: Flaw }
+
+pub fn read(text: Str) -> Table {
+  var table = Table("your language"), level_lines = List<Int>()
+  for index, line in text.lines() {
+    if words.split(line).is_empty() { continue }
+    (label, rest) = line.cut(':')
+    if label.trim().lower_ascii() == "language" {
+      if rest is some(name) and not name.is_blank() { table.rename(name.trim()) }
+      continue
+    }
+
+    level_lines.push(index + 1)
+    add_level(edit table, level_lines.size, label, rest else "") catch flaw {
+      fail Problem { line: index + 1, flaw }
+    }
+  }
+
+  for entry in table.entries {
+    flaw = second_reading(table, entry) else continue
+    fail Problem { line: level_lines[entry.level - 1], flaw }
+  }
+
+  if not has_a_question(table) { fail Problem { line: none, flaw: :nothing_to_ask } }
+  table
+}
+
+fn add_level(edit table: Table, level: Int, label: Str, operators: Str) {
+  kind = read_kind(label)
+  written = operators.split(',').list().filter(part => not words.split(part).is_empty())
+  if written.is_empty() { fail Flaw.no_operators }
+  for part in written {
+    entry = read_entry(part.trim(), kind, level)
+    if table.entries.size == max_operators { fail Flaw.too_many }
+    if table.entries.any(other => other.name == entry.name) { fail Flaw.name_taken(entry.name) }
+    check_symbol(table, entry)
+    if not table.add(entry) { panic("a new name on a level of its own kind always fits") }
+  }
+}
+
+fn read_kind(label: Str) -> Kind {
+  word = label.trim().lower_ascii()
+  if word is "none" | "nonassoc" | "infix" { fail Flaw.no_direction }
+  Kind.from_name(word) else fail Flaw.unknown_kind
+}
+
+fn read_entry(written: Str, kind: Kind, level: Int) -> Entry {
+  var parts = words.split(written)
+  symbol = if words.is_symbol(parts[parts.size - 1]) { parts.pop() } else { none }
+  name = parts.join(" ")
+  if parts.is_empty() { fail Flaw.unnamed(written) }
+  if parts.any(part => words.is_symbol(part)) { fail Flaw.symbol_inside_name(written) }
+  if parts.any(part => value_names.has(part)) { fail Flaw.names_a_value(name) }
+  if written.has('(') or written.has(')') { fail Flaw.brackets(name) }
+  Entry { name, symbol, kind, level }
+}
+
+// A prefix operator comes where a value is due, and the others come after a value. Two operators
+// can only be mistaken for each other if they come in the same place.
+fn come_in_one_place(a: Entry, b: Entry) -> Bool { (a.kind == :prefix) == (b.kind == :prefix) }
+
+fn check_symbol(table: Table, entry: Entry) {
+  symbol = entry.symbol else return
+  for other in table.entries {
+    if other.symbol == symbol and come_in_one_place(other, entry) {
+      fail Flaw.symbol_taken(symbol, other.name)
+    }
+  }
+}
+
+// Finds two operators that, said one after the other, could be taken for `entry`. With "is", "not"
+// and "is not" in one table, "x is not y" would have two groupings.
+fn second_reading(table: Table, entry: Entry) -> Flaw? {
+  for first in table.entries {
+    if not come_in_one_place(first, entry) { continue }
+    rest = "{entry.name} ".strip_prefix("{first.name} ") else continue
+    if rest.is_empty() { continue }
+    for second in table.entries {
+      can_follow = first.operator().takes_right_value() == (second.kind == :prefix)
+      sounds_alike = rest.starts_with("{second.name} ") or "{second.name} ".starts_with(rest)
+      if can_follow and sounds_alike { return :heard_two_ways(entry.name, first.name, second.name) }
+    }
+  }
+
+  none
+}
+
+fn has_a_question(table: Table) -> Bool {
+  operators = table.operators()
+  operators.any(it => it.takes_right_value()) and operators.any(it => it.takes_left_value())
+}
+
+pub fn Problem.message(self) -> Text {
+  if @line is some(line) { "Line {line}: {explain(@flaw)}" } else { explain(@flaw) }
+}
+
+fn explain(flaw: Flaw) -> Text {
+  match flaw {
+    :unknown_kind => "begin the line with left, right, prefix or postfix, and then a colon."
+    :no_direction =>
+      "choose left or right, or two of these operators in a row would have no single grouping."
+    :no_operators => "name at least one operator after the colon."
+    :unnamed(symbol) => "{symbol} needs a spoken name before it, as in “plus +”."
+    :symbol_inside_name(written) => "in “{written}”, write the name in plain words and its symbol last. Commas go between operators."
+    :brackets(name) => "write the symbol for “{name}” without round brackets."
+    :names_a_value(name) => "rename “{name}”, since x, y and z are the values in every question."
+    :name_taken(name) => "“{name}” is already in the table. Give each operator a name of its own."
+    :symbol_taken(symbol, other) => "the symbol {symbol} already stands for “{other}”."
+    :heard_two_ways(name, first, second) =>
+      "“{name}” could be heard as “{first}” followed by “{second}”. Rename one of them."
+    :too_many => "a table can have up to {max_operators} operators."
+    :nothing_to_ask => "There’s nothing to ask yet. Add a line such as “left: plus, minus”."
+  }
+}

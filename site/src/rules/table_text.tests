@@ -1,0 +1,71 @@
+fn problem_in(text: Str) -> Text {
+  _ = read(text) catch problem { return problem.message() }
+  "none"
+}
+
+test "a table is read a level at a time, whatever its spacing and capitals" {
+  table =
+    read("Language: Tiny 2\r\n\r\n PREFIX : Negative-\r\nleft: times *,  Divided  By /,\nright: to")
+  expect table.language == "Tiny 2"
+  expect table.levels() == [
+    [Entry { name: "negative", symbol: "-", kind: :prefix, level: 1 }],
+    [
+      Entry { name: "times", symbol: "*", kind: :left, level: 2 },
+      Entry { name: "divided by", symbol: "/", kind: :left, level: 2 },
+    ],
+    [Entry { name: "to", kind: :right, level: 3 }],
+  ]
+}
+
+test "a line that can't be read is refused by its number" {
+  expect problem_in("left: plus\n\nminus").starts_with("Line 3: begin the line with left")
+  expect read("left:  ,") fails Problem { line: 1, flaw: :no_operators }
+  expect read("left: +") fails Problem { flaw: :unnamed("+"), .. }
+  expect read("left: plus + minus -") fails Problem { flaw: :symbol_inside_name(_), .. }
+  expect read("left: plus (+)") fails Problem { flaw: :brackets("plus"), .. }
+  expect read("left: x or") fails Problem { flaw: :names_a_value("x or"), .. }
+}
+
+test "a table that would leave an expression with no grouping, or with two, is refused" {
+  expect read("nonassoc: equals") fails Problem { line: 1, flaw: :no_direction }
+  expect read("left: plus\nright: Plus") fails Problem { line: 2, flaw: :name_taken("plus") }
+  expect read("prefix: minus\nleft: minus") fails Problem { flaw: :name_taken("minus"), .. }
+  expect read("postfix: percent %\nleft: modulo %") fails Problem {
+    line: 2,
+    flaw: :symbol_taken("%", "percent"),
+  }
+
+  expect problem_in("language: Snake\nprefix: not\nleft: is, is not")
+    == "Line 3: “is not” could be heard as “is” followed by “not”. Rename one of them."
+  expect read("postfix: is null\nleft: or, is null or") fails Problem {
+    flaw: :heard_two_ways("is null or", "is null", "or"),
+    ..,
+  }
+}
+
+test "names and symbols may overlap where they can't be confused" {
+  expect problem_in("left: less than, less than or equal to\nleft: or") == "none"
+  expect problem_in("prefix: not\nleft: in, not in") == "none"
+  expect problem_in("prefix: negative -\nleft: minus -") == "none"
+  expect problem_in("prefix: not\nleft: is, is nothing") == "none"
+}
+
+test "a table needs two operators that can want the same value" {
+  for text in ["", "language: Empty", "prefix: not, negative", "postfix: squared"] {
+    expect read(text) fails Problem { line: none, flaw: :nothing_to_ask }
+  }
+
+  expect problem_in("left: minus") == "none"
+  expect problem_in("prefix: not\npostfix: squared") == "none"
+}
+
+test "a table can have 60 operators, and no more" {
+  full = List.filled_by(60, n => "left: op{n}").join("\n")
+  expect read(full).entries.size == 60
+  expect read("{full}\nleft: more") fails Problem { line: 61, flaw: :too_many }
+}
+
+test "any text is read or refused, without a panic" (text: Text) {
+  _ = problem_in(text)
+  _ = problem_in("left: {text}")
+}
