@@ -1,0 +1,36 @@
+// What a learner has answered. A learner's answers are a list, from the oldest to the newest.
+import ./operators { Operator }
+import ./question { Pair, Question, Side }
+
+// An answer doesn't record whether it was right, so it still counts after the table has changed.
+// `chosen` is none if the learner wasn't sure.
+pub data Answer { left: Operator, right: Operator, chosen: Side? }
+
+pub fn Answer.to(question: Question, chosen: Side?) -> Answer {
+  Answer { left: question.left.operator(), right: question.right.operator(), chosen }
+}
+
+pub fn Answer.is_to(self, question: Question) -> Bool {
+  @left == question.left.operator() and @right == question.right.operator()
+}
+
+// Whether the answer's expression had just these two operators in it, either way round.
+pub spec fn is_about(answer: Answer, pair: Pair) -> Bool {
+  (a, b) = (pair.first.operator(), pair.second.operator())
+  (answer.left == a and answer.right == b) or (answer.left == b and answer.right == a)
+}
+
+// What was chosen each time that this question was asked, from the oldest.
+pub fn choices_for(answers: [Answer], question: Question) -> List<Side?> {
+  answers.filter(answer => answer.is_to(question)).map(answer => answer.chosen)
+}
+
+pub fn is_answered(answers: [Answer], question: Question) -> Bool {
+  answers.any(answer => answer.is_to(question))
+}
+
+// The side that was chosen last time, which is none if that was "not sure" or it's never been
+// asked.
+pub fn latest_choice(answers: [Answer], question: Question) -> Side? {
+  answers.last_where(answer => answer.is_to(question))?.chosen
+}

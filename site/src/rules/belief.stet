@@ -1,0 +1,88 @@
+// What a learner believes about a pair of operators.
+import ./answer { Answer, is_about, latest_choice }
+import ./question { Pair, Side, pairs_in }
+import ./operators { Table }
+
+// Either one of a pair goes first wherever it stands, or the two are level and their places decide.
+pub type Order = first_wins | second_wins | left_to_right | right_to_left
+
+pub data Belief { pair: Pair, order: Order }
+
+// "Plus first" in "x plus y times z" may mean that plus beats times, or just that it's on the left.
+// So a belief takes the latest answer to each of the pair's questions, and is none without them.
+pub fn believed_order(answers: [Answer], pair: Pair) -> Order? {
+  // There's no belief without an answer that compared the two, and the direction comes from it.
+  claim if result is not none {
+    any answer in answers { is_about(answer, pair) and answer.chosen is not none }
+  }
+
+  claim if result == some(:first_wins) { has_chosen(answers, pair.first, over: pair.second) }
+  claim if result == some(:second_wins) { has_chosen(answers, pair.second, over: pair.first) }
+
+  match (pair.forward(), pair.backward()) {
+    (some(forward), some(backward)) =>
+      order_of(try latest_choice(answers, forward), try latest_choice(answers, backward))
+    (some(forward), none) => order_of_one(try latest_choice(answers, forward), first_is_on: :left)
+    (none, some(backward)) =>
+      order_of_one(try latest_choice(answers, backward), first_is_on: :right)
+    (none, none) => none
+  }
+}
+
+table order_of(forward: Side, backward: Side) -> Order {
+  :left  | :right => :first_wins
+  :right | :left  => :second_wins
+  :left  | :left  => :left_to_right
+  :right | :right => :right_to_left
+}
+
+fn order_of_one(chosen: Side, first_is_on: Side) -> Order {
+  if chosen == first_is_on { :first_wins } else { :second_wins }
+}
+
+spec fn has_chosen(answers: [Answer], winner: operators.Entry, over: operators.Entry) -> Bool {
+  answers.has(Answer { left: winner.operator(), right: over.operator(), chosen: :left })
+    or answers.has(Answer { left: over.operator(), right: winner.operator(), chosen: :right })
+}
+
+// Taking away every answer about other operators never changes a belief.
+pub proof fn rests_only_on_its_own_answers(answers: [Answer], pair: Pair) {
+  claim believed_order(answers, pair)
+    == believed_order(answers.filter(answer => is_about(answer, pair)), pair)
+}
+
+// The order that someone who knew the table would show.
+pub fn table_order(pair: Pair) -> Order {
+  correct = pair.questions().map(question => Answer.to(question, question.correct()))
+  believed_order(correct, pair) else panic("only a pair that has a question has an order")
+}
+
+pub fn beliefs_in(answers: [Answer], table: Table) -> List<Belief> {
+  claim every belief in result { believed_order(answers, belief.pair) == belief.order }
+
+  var beliefs = List<Belief>()
+  for pair in pairs_in(table) {
+    if believed_order(answers, pair) is some(order) { beliefs.push(Belief { pair, order }) }
+  }
+
+  beliefs
+}
+
+pub fn Belief.differs_from_table(self) -> Bool { @order != table_order(@pair) }
+
+// Says an order in a few words, such as "times goes before plus".
+pub fn describe(pair: Pair, order: Order) -> Text {
+  (first, second) = (pair.first.name, pair.second.name)
+  subject = if pair.is_repeat() {
+    "a run of {first} goes"
+  } else {
+    "{first} and {second} are level, and go"
+  }
+
+  match order {
+    :first_wins => "{first} goes before {second}"
+    :second_wins => "{second} goes before {first}"
+    :left_to_right => "{subject} left to right"
+    :right_to_left => "{subject} right to left"
+  }
+}
