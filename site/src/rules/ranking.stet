@@ -1,0 +1,62 @@
+// A learner's own ranking of the operators, assembled from their beliefs.
+import ./chain { Link }
+import ./operators { Operator }
+
+// Operators that share a place, because they're believed to be level or are caught in a circle.
+pub data Tier { operators: List<Operator>, is_circular: Bool }
+
+// The tiers run from the one that goes first. An operator that's in no link isn't given a place.
+pub data Ranking { tiers: List<Tier>, unplaced: List<Operator> }
+
+pub fn rank(operators: [Operator], links: [Link]) -> Ranking {
+  reach = Reach(operators, links)
+  var tiers = List<Tier>(), unplaced = List<Operator>()
+
+  // Where the beliefs leave the order open, it goes by name, so that it borrows nothing from the
+  // table.
+  by_name = operators.sorted_by(operator => operator.name)
+  for operator in by_name.sorted_by(it => reach.depth(it)) {
+    if not links.any(link => link.from == operator or link.to == operator) {
+      unplaced.push(operator)
+    } else if not tiers.any(tier => tier.operators.has(operator)) {
+      members = by_name.filter(it => reach.leads(operator, it) and reach.leads(it, operator))
+      tiers.push(Tier { operators: members, is_circular: has_inner_order(members, links) })
+    }
+  }
+
+  Ranking { tiers, unplaced }
+}
+
+fn has_inner_order(members: [Operator], links: [Link]) -> Bool {
+  links.any(link => not link.is_level and members.has(link.from) and members.has(link.to))
+}
+
+// Where chains of links lead from each operator. This is inference, so it's only used to arrange
+// operators and to choose questions, and is never reported as a belief.
+pub type Reach { ends: Map<Operator, Set<Operator>> }
+
+pub fn Reach.new(operators: [Operator], links: [Link]) -> Reach {
+  Reach {
+    ends: Map.of(operators, start => (start, Set.of(chain.chains_from(links, start).keys()))),
+  }
+}
+
+pub fn Reach.leads(self, from: Operator, to: Operator) -> Bool { @ends[from].has(to) }
+
+// How many operators are above this one, less how many are below it.
+fn Reach.depth(self, operator: Operator) -> Int {
+  @ends.count((_, ends) => ends.has(operator)) - @ends[operator].size
+}
+
+// The names of the operators that one was directly put before, level with, and after.
+pub data Standing { before: List<Text>, level_with: List<Text>, after: List<Text> }
+
+pub fn standing_of(operator: Operator, links: [Link]) -> Standing {
+  outgoing = links.filter(link => link.from == operator)
+  incoming = links.filter(link => link.to == operator)
+  Standing {
+    before: outgoing.filter(link => not link.is_level).map(link => link.to.name).sorted(),
+    level_with: outgoing.filter(link => link.is_level).map(link => link.to.name).sorted(),
+    after: incoming.filter(link => not link.is_level).map(link => link.from.name).sorted(),
+  }
+}
