@@ -1,0 +1,28 @@
+// What a learner can say to a question, and how it's read from what they type.
+import ./question { Question, Side }
+import ./words
+
+pub type Reply = choose(Side?) | repeat | undo
+
+// A side is picked by its number, by its words or by its operator's name.
+pub fn read(question: Question, typed: Str) -> Reply? {
+  text = words.split(typed).join(" ")
+  if text is not "1" | "2" | "3" and named_side(question, text) is some(side) {
+    return :choose(side)
+  }
+
+  match text {
+    "1" => :choose(:left)
+    "2" => :choose(:right)
+    "3" | "?" | "not sure" => :choose(none)
+    "" | "r" | "repeat" => :repeat
+    "u" | "undo" => :undo
+    else => none
+  }
+}
+
+fn named_side(question: Question, text: Str) -> Side? {
+  is_left = text == question.part(:left) or text == question.left.name
+  is_right = text == question.part(:right) or text == question.right.name
+  if is_left == is_right { none } else if is_left { :left } else { :right }
+}

@@ -1,0 +1,76 @@
+// The survey asks each question once and gives no feedback, so that it finds what a learner
+// expects and not what the page has taught them.
+import random
+import ./answer { Answer, is_answered }
+import ./belief { beliefs_in, table_order }
+import ./chain { links_in }
+import ./operators { Table }
+import ./question { Pair, Question, questions_in }
+import ./ranking { Reach }
+
+// A pair isn't asked the other way round within this many questions, or one would just echo the
+// other.
+const echo_distance = 2
+
+// Why a question might be asked next, from the best reason to the worst.
+type Priority = completes_a_pair | heads_against_the_table | fresh | would_be_an_echo
+
+// Most people won't answer them all, so the questions that tell the most come first. `seed` gives
+// each learner their own order among the rest.
+pub fn next_question(table: Table, answers: [Answer], seed: Int) -> Question? {
+  claim if result is some(question) { questions_in(table).has(question) }
+  claim if result is some(question) { not is_answered(answers, question) }
+  claim (result is none) == questions_in(table).all(question => is_answered(answers, question))
+
+  reach = Reach(table.operators(), links_in(beliefs_in(answers, table)))
+  var open = questions_in(table).filter(question => not is_answered(answers, question))
+  var shuffler = random.new(seed)
+  shuffler.shuffle(edit open)
+  open.min_by(question => (Int(priority_of(question, answers, reach)), level_gap(question)))
+}
+
+fn priority_of(question: Question, answers: [Answer], reach: Reach) -> Priority {
+  pair = Pair { first: question.left, second: question.right }
+  if pair.backward() is some(mirror) and is_answered(answers, mirror) {
+    is_recent = is_answered(answers.last_items(echo_distance), mirror)
+    return if is_recent { :would_be_an_echo } else { :completes_a_pair }
+  }
+
+  if is_heading_against_the_table(pair, reach) { :heads_against_the_table } else { :fresh }
+}
+
+// Whether the learner's other beliefs, chained together, would order this pair as the table
+// doesn't.
+fn is_heading_against_the_table(pair: Pair, reach: Reach) -> Bool {
+  (first, second) = (pair.first.operator(), pair.second.operator())
+  match table_order(pair) {
+    :first_wins => reach.leads(second, first)
+    :second_wins => reach.leads(first, second)
+    else => reach.leads(first, second) != reach.leads(second, first)
+  }
+}
+
+// Neighbors in the table are the likeliest to be mixed up, and are enough to rank every operator.
+// An operator beside itself helps to rank none, so it waits for them.
+fn level_gap(question: Question) -> Int {
+  if question.left == question.right {
+    2
+  } else {
+    (question.left.level - question.right.level).abs()
+  }
+}
+
+pub data Progress { answered: Int, total: Int }
+
+pub fn progress(table: Table, answers: [Answer]) -> Progress {
+  questions = questions_in(table)
+  Progress { answered: questions.count(it => is_answered(answers, it)), total: questions.size }
+}
+
+// The question whose answer may be taken back as a slip. An answer that was given in the drill
+// can't be, and nor can any before it, since the learner has been told the table's by then.
+pub fn undoable_question(table: Table, answers: [Answer]) -> Question? {
+  last = try answers.last()
+  question = try questions_in(table).first_where(question => last.is_to(question))
+  if is_answered(answers[..answers.size - 1], question) { none } else { question }
+}
