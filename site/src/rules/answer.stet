@@ -1,10 +1,12 @@
 // What a learner has answered. A learner's answers are a list, from the oldest to the newest.
+import json { Json }
 import ./operators { Operator }
 import ./question { Pair, Question, Side }
 
 // An answer doesn't record whether it was right, so it still counts after the table has changed.
 // `chosen` is none if the learner wasn't sure.
 pub data Answer { left: Operator, right: Operator, chosen: Side? }
+pub Answer is Json
 
 pub fn Answer.to(question: Question, chosen: Side?) -> Answer {
   Answer { left: question.left.operator(), right: question.right.operator(), chosen }

@@ -1,7 +1,9 @@
 // A language's operators, and the table that says which of two goes first.
+import json { Json }
 
 // Where an operator stands: before its value, between two values, or after its value.
 pub type Position = prefix | infix | postfix
+pub Position is Json
 
 // What one level of a table holds. The infix operators of a level are worked out from the left or
 // from the right.
@@ -14,6 +16,7 @@ pub table Kind | position: Position {
 
 // An operator as a learner meets it, with no hint of its level.
 pub data Operator { name: Text, position: Position }
+pub Operator is Json
 
 pub fn Operator.takes_left_value(self) -> Bool { @position != :prefix }
 pub fn Operator.takes_right_value(self) -> Bool { @position != :postfix }

@@ -1,10 +1,12 @@
 // A question puts two operators on either side of one value, y, and asks which of them gets it.
 // With only two operators in it, an answer can't be about any others.
+import json { Json }
 import ./expression { Expression }
 import ./grouping
 import ./operators { Entry, Table, goes_first }
 
 pub type Side = left | right
+pub Side is Json
 
 pub data Question { left: Entry, right: Entry } where can_meet(left, right)
 

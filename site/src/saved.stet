@@ -1,0 +1,35 @@
+// What the page keeps in the browser: the table, and everyone's answers.
+import storage
+import ./rules/answer { Answer }
+import ./rules/operators { Table }
+import ./rules/presets
+import ./rules/question { Question, Side }
+import ./rules/roster { Roster }
+import ./rules/table_text
+
+// The two are saved apart, so that a table that can't be read doesn't cost anyone their answers.
+live table_slot = storage.slot<Text>("table", presets.sprout)
+
+var empty_roster = Roster(new_id())
+live roster_slot = storage.slot("learners", @empty_roster)
+
+pub live table = table_or_default(@table_slot.value)
+pub live learner = @roster_slot.value.current()
+
+fn table_or_default(text: Str) -> Table {
+  table_text.read(text) catch _ {
+    table_text.read(presets.sprout) catch _ { panic("a preset is a valid table") }
+  }
+}
+
+fn new_id() -> Int { Random.below(1_000_000_000_000) }
+
+pub fn record(question: Question, chosen: Side?) {
+  id = @learner.id
+  @roster_slot.change(roster => roster.record(id, Answer.to(question, chosen)))
+}
+
+pub fn take_back_answer() {
+  id = @learner.id
+  @roster_slot.change(roster => roster.take_back_answer(id))
+}

@@ -1,0 +1,74 @@
+// The first screen, which asks what the learner expects.
+import ../parts/announcer { announce }
+import ../parts/asking { Choices, ReplyField, prompt, reply_for_key }
+import ../parts/figure { Figure }
+import ../parts/screen { Screen }
+import ../rules/question { Side }
+import ../rules/reply { Reply }
+import ../rules/survey
+import ../saved
+
+live question = survey.next_question(saved.table, saved.learner.answers, seed: saved.learner.id)
+live progress = survey.progress(saved.table, saved.learner.answers)
+live undoable = survey.undoable_question(saved.table, saved.learner.answers)
+
+live heading = if @question is none {
+  "That’s every question"
+} else {
+  "Question {@progress.answered + 1} of {@progress.total}"
+}
+
+live spoken = if @question is some(question) {
+  "{@heading}. {prompt(question)}"
+} else {
+  "{@heading}."
+}
+
+fn handle(reply: Reply) {
+  match reply {
+    :choose(side) => choose(side)
+    :repeat => announce(@spoken)
+    :undo => undo()
+  }
+}
+
+fn choose(side: Side?) {
+  asked = @question else return
+  saved.record(asked, side)
+  announce(@spoken)
+  if @question is none { Window.focus("question-heading") }
+}
+
+fn undo() {
+  if @undoable is none { return announce("There’s no answer to take back.") }
+  saved.take_back_answer()
+  announce("Taken back. {@spoken}")
+}
+
+pub view SurveyScreen() {
+  <Screen
+    title="Which part is worked out first?"
+    lead="These are the operators of {saved.table.language}. Say what you’d expect, and the page will piece together the order you believe in. Nothing is timed or marked."
+    on.keydown={if reply_for_key(event) is some(reply) { handle(reply) }}
+  >
+    <section class="card question" aria-labelledby="question-heading">
+      <header>
+        <h2 id="question-heading" tabindex="-1">{@heading}</h2>
+        <progress aria-hidden="true" value={@progress.answered} max={@progress.total}></progress>
+      </header>
+      if @question is some(question) {
+        <Figure question={question}/>
+        <Choices question={question} on.reply={handle(value)}/>
+        <ReplyField
+          question={question}
+          hint="Type 1, 2 or 3 and press Enter. R repeats the question, and U undoes an answer."
+          on.reply={handle(value)}
+        />
+      }
+    </section>
+    <div class="row">
+      // It isn't `disabled`, since that would drop the focus when the last answer is taken back.
+      <button aria-disabled={@undoable is none} on.click={undo()}>"Undo last answer"</button>
+    </div>
+  </Screen>
+}

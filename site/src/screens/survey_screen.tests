@@ -1,0 +1,74 @@
+import test_tabs { css, open_tab, wait }
+import ../helpers { asked, heard, open_with, text_of, type_reply }
+
+with test_tabs
+
+test "a question shows its expression and its two parts, in words" {
+  tab = open_with("prefix: negative -\npostfix: squared")
+  expect asked(tab) == "negative y squared"
+  expect tab.texts(css(".choices button")) == ["1 negative y", "2 y squared", "3 Not sure"]
+  expect text_of(tab, ".in-code") == "In code: - y squared"
+  tab.press("r")
+  expect heard(tab)
+    == "Question 1 of 1. negative y squared. Which is first? 1: negative y. 2: y squared."
+  tab.click("2 y squared")
+  expect tab.is_focused(css("h2", text: "That’s every question"))
+}
+
+test "a key, a button and a typed line each answer one question, and the next is announced" {
+  tab = open_tab("/")
+  tab.press("1")
+  expect heard(tab).starts_with("Question 2 of 35. {asked(tab)}. Which is first? 1: ")
+  tab.click("3 Not sure")
+  type_reply(tab, "2")
+  expect text_of(tab, "h2") == "Question 4 of 35"
+  expect tab.is_focused("Or type your answer") and tab.value("Or type your answer") == ""
+}
+
+test "a line that isn't an answer is refused aloud" {
+  tab = open_tab("/")
+  type_reply(tab, "seven")
+  expect heard(tab) == "“seven” isn’t an answer. Type 1, 2 or 3."
+  expect text_of(tab, "h2") == "Question 1 of 35"
+}
+
+test "a held key or a double click answers only once" {
+  tab = open_tab("/")
+  tab.key_down("1")
+  tab.key_repeat("1")
+  tab.key_up("1")
+  tab.double_click("3 Not sure")
+  tab.key_down("enter")
+  tab.key_repeat("enter")
+  tab.key_up("enter")
+  expect text_of(tab, "h2") == "Question 4 of 35"
+}
+
+test "undo asks the same question again" {
+  tab = open_tab("/")
+  first = asked(tab)
+  tab.press("1")
+  expect asked(tab) != first
+  type_reply(tab, "u")
+  expect asked(tab) == first and heard(tab).starts_with("Taken back. Question 1 of 35.")
+  type_reply(tab, "undo")
+  expect heard(tab) == "There’s no answer to take back."
+}
+
+test "there's no time limit, and a reload keeps the learner's place" {
+  tab = open_tab("/")
+  tab.press("2")
+  (expression, screen) = (asked(tab), tab.screen())
+  wait(48h)
+  expect tab.screen() == screen
+  tab.reload()
+  expect asked(tab) == expression and text_of(tab, "h2") == "Question 2 of 35"
+}
+
+test "two tabs take turns at one survey" {
+  (first, second) = (open_tab("/"), open_tab("/"))
+  first.press("1")
+  second.press("2")
+  first.press("1")
+  expect text_of(second, "h2") == "Question 4 of 35" and asked(first) == asked(second)
+}
