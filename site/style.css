@@ -34,13 +34,16 @@ main {
 /* The page moves the focus to these for a screen reader's sake. They aren't controls. */
 [tabindex="-1"]:focus { outline: none; box-shadow: none; }
 
+p { margin: 0; }
 h1 { font-size: clamp(1.6rem, 5vw, 2.3rem); }
 hgroup p { max-width: 44rem; margin-top: 0.4rem; font-size: 1rem; }
 
-.masthead { padding-top: 1rem; background: var(--card); border-bottom: 1px solid var(--border); }
-.masthead .name { font: 700 1.25rem var(--font-heading); }
+h2 { margin: 0; font: 700 1.5rem var(--font-heading); }
+main > section { display: grid; grid-template-columns: minmax(0, 1fr); gap: 0.75rem; }
+main > section + section { margin-top: 0.75rem; }
 
-.question { display: grid; grid-template-columns: minmax(0, 1fr); gap: 1.25rem; padding: clamp(1rem, 3vw, 1.75rem); }
+main > .question { gap: 1.25rem; padding: clamp(1rem, 3vw, 1.75rem); }
 .question > header { display: flex; flex-wrap: wrap; align-items: center; gap: 0.5rem 1.25rem; }
 .question h2 { font: 600 1rem var(--font-sans); }
 .question progress { flex: 1; width: auto; min-width: 4rem; }
+.finish { padding-block: 1.5rem; font: 1.5rem / 1.3 var(--font-heading); text-align: center; }

@@ -18,3 +18,13 @@ pub fn type_reply(tab: BrowserTab, reply: Str) {
   tab.type("Or type your answer", reply)
   tab.press("enter")
 }
+
+// Answers the whole survey as lines such as "(x plus y) times z" say, and the rest with "not sure".
+pub fn answer_survey(tab: BrowserTab, groupings: [Text]) {
+  while tab.count(css("#expression")) == 1 {
+    expression = asked(tab)
+    grouping =
+      groupings.first_where(it => it.replace("(", "").replace(")", "") == expression) else ""
+    tab.press(if grouping.is_empty() { "3" } else if grouping.starts_with("(") { "1" } else { "2" })
+  }
+}

@@ -70,19 +70,14 @@ pub fn beliefs_in(answers: [Answer], table: Table) -> List<Belief> {
 
 pub fn Belief.differs_from_table(self) -> Bool { @order != table_order(@pair) }
 
-// Says an order in a few words, such as "times goes before plus".
+// Says an order in a few words. Names are quoted, since many are small words such as "and".
 pub fn describe(pair: Pair, order: Order) -> Text {
-  (first, second) = (pair.first.name, pair.second.name)
-  subject = if pair.is_repeat() {
-    "a run of {first} goes"
-  } else {
-    "{first} and {second} are level, and go"
-  }
-
+  (first, second) = ("“{pair.first.name}”", "“{pair.second.name}”")
+  tie = if pair.is_repeat() { "a run of {first} goes" } else { "{first} is level with {second}," }
   match order {
     :first_wins => "{first} goes before {second}"
     :second_wins => "{second} goes before {first}"
-    :left_to_right => "{subject} left to right"
-    :right_to_left => "{subject} right to left"
+    :left_to_right => "{tie} left to right"
+    :right_to_left => "{tie} right to left"
   }
 }

@@ -117,5 +117,5 @@ fn shortest_circles(links: [Link]) -> List<Circle> {
 }
 
 pub fn Link.spoken(self) -> Text {
-  "{@from.name} {if @is_level { "is level with" } else { "goes before" }} {@to.name}"
+  "“{@from.name}” {if @is_level { "is level with" } else { "goes before" }} “{@to.name}”"
 }

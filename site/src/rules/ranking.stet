@@ -19,12 +19,18 @@ pub fn rank(operators: [Operator], links: [Link]) -> Ranking {
     if not links.any(link => link.from == operator or link.to == operator) {
       unplaced.push(operator)
     } else if not tiers.any(tier => tier.operators.has(operator)) {
-      members = by_name.filter(it => reach.leads(operator, it) and reach.leads(it, operator))
+      var members = by_name.filter(it => reach.leads(operator, it) and reach.leads(it, operator))
+      members.sort_by(member => losses_less_wins(member, links))
       tiers.push(Tier { operators: members, is_circular: has_inner_order(members, links) })
     }
   }
 
   Ranking { tiers, unplaced }
+}
+
+// A circle has no true order, but this puts the operators that mostly go first near its top.
+fn losses_less_wins(operator: Operator, links: [Link]) -> Int {
+  links.count(link => link.to == operator) - links.count(link => link.from == operator)
 }
 
 fn has_inner_order(members: [Operator], links: [Link]) -> Bool {
@@ -59,4 +65,13 @@ pub fn standing_of(operator: Operator, links: [Link]) -> Standing {
     level_with: outgoing.filter(link => link.is_level).map(link => link.to.name).sorted(),
     after: incoming.filter(link => not link.is_level).map(link => link.from.name).sorted(),
   }
+}
+
+// Names are joined only by commas, since "and" may be one of them.
+pub fn Standing.spoken(self) -> Text {
+  groups = [("Goes before", @before), ("Level with", @level_with), ("Goes after", @after)]
+  groups
+    .filter(it => not it.1.is_empty())
+    .map(((label, names)) => "{label}: {names.join(", ")}.")
+    .join(" ")
 }

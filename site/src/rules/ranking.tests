@@ -44,16 +44,21 @@ test "a circle shares one tier, and is told link by link" {
     "negative (y plus z)",
     "(x plus y) maybe",
   ])
-  expect tiers_of(circular) == ["negative ~ plus ~ times", "maybe"]
-  expect circles_in(circular).map(circle => circle.links.map(link => link.spoken()))
-    == [["negative goes before times", "times goes before plus", "plus goes before negative"]]
+  expect tiers_of(circular) == ["plus ~ negative ~ times", "maybe"]
+  expect circles_in(circular).map(circle => circle.links.map(link => link.spoken())) == [
+    [
+      "“negative” goes before “times”",
+      "“times” goes before “plus”",
+      "“plus” goes before “negative”",
+    ],
+  ]
 }
 
 test "a circle can run through operators that are believed to be level" {
   links =
     links_from(["(x plus y) minus z", "(x minus y) plus z", "(not y) plus z", "not (y minus z)"])
   expect circles_in(links).map(circle => circle.links.map(link => link.spoken()))
-    == [["not goes before plus", "plus is level with minus", "minus goes before not"]]
+    == [["“not” goes before “plus”", "“plus” is level with “minus”", "“minus” goes before “not”"]]
 }
 
 test "a standing has only what was answered, and nothing that follows from it" {

@@ -64,11 +64,18 @@ pub view SurveyScreen() {
           hint="Type 1, 2 or 3 and press Enter. R repeats the question, and U undoes an answer."
           on.reply={handle(value)}
         />
+      } else {
+        <p class="finish">
+          "Now find out what order you believe in, and whether it has any circles."
+        </p>
       }
     </section>
     <div class="row">
       // It isn't `disabled`, since that would drop the focus when the last answer is taken back.
       <button aria-disabled={@undoable is none} on.click={undo()}>"Undo last answer"</button>
+      <a class="button end" class.primary={@question is none} href="?screen=ranking">
+        if @question is none { "Show my ranking" } else { "Show my ranking so far" }
+      </a>
     </div>
   </Screen>
 }

@@ -1,0 +1,72 @@
+import test_tabs { css, open_tab }
+import ../helpers { answer_survey, open_with, text_of }
+
+with test_tabs
+
+const arithmetic = "prefix: negative\nleft: times\nleft: plus"
+
+test "with no belief yet, the ranking points back to the questions" {
+  tab = open_tab("/")
+  tab.click("Ranking")
+  expect tab.is_focused(css("h1", text: "The order you believe in"))
+  expect tab.title() == "The order you believe in · Which Operator Goes First"
+  tab.click("Answer some questions")
+  expect text_of(tab, "h2") == "Question 1 of 35"
+}
+
+test "the ranking is the learner's, and not the table's" {
+  tab = open_with(arithmetic)
+  answer_survey(tab, [
+    "(x plus y) times z",
+    "x times (y plus z)",
+    "negative (y plus z)",
+    "(negative y) times z",
+    "(x plus y) plus z",
+  ])
+  tab.click("Ranking")
+  expect text_of(tab, "hgroup p")
+    == "Your latest answers show what you believe about 4 of 5 pairs of operators."
+  expect tab.texts(css(".standing b")) == ["plus", "negative", "times"]
+  expect tab.texts(css(".standing > span")) == [
+    "Goes before: negative, times.",
+    "Goes before: times. Goes after: plus.",
+    "Goes after: negative, plus.",
+  ]
+  expect text_of(tab, "#circles p") == "Your answers so far have none."
+  expect tab.texts(css("#differences li p")) == [
+    "You: “plus” goes before “negative”.",
+    "Table: “negative” goes before “plus”.",
+    "You: “plus” goes before “times”.",
+    "Table: “times” goes before “plus”.",
+  ]
+}
+
+test "a circular belief is told and drawn" {
+  tab = open_with(arithmetic)
+  answer_survey(tab, [
+    "(x plus y) times z",
+    "(x times y) plus z",
+    "negative (y plus z)",
+    "(negative y) times z",
+  ])
+  tab.click("Ranking")
+  expect tab.count(css(".tiers > li")) == 1 and tab.count(css(".circular .standing")) == 3
+  expect tab.texts(css(".circle li")) == [
+    "“negative” goes before “times”",
+    "“times” is level with “plus”",
+    "“plus” goes before “negative”",
+  ]
+  expect tab.texts(css(".ring span")) == ["negative", "times", "plus"]
+  expect tab.count(css(".ring .arrow")) == 2
+    and tab.count(css(".ring g:nth-of-type(2) .level")) == 1
+}
+
+test "nothing is said about two operators that weren't compared" {
+  tab = open_with("{arithmetic}\nleft: or")
+  answer_survey(tab, ["negative (y plus z)", "(negative y) times z", "(x or y) plus z"])
+  tab.click("Ranking")
+  expect tab.texts(css(".standing > span"))
+    == ["Goes before: negative.", "Goes before: times. Goes after: plus.", "Goes after: negative."]
+  expect text_of(tab, "#unplaced") == "Not placed yet: or."
+  expect tab.count(css("#differences li")) == 1
+}
