@@ -1,6 +1,8 @@
 import site
 import ./parts/announcer { Announcer }
 import ./parts/navigation { Masthead }
+import ./saved
+import ./screens/drill_screen { DrillScreen }
 import ./screens/ranking_screen { RankingScreen }
 import ./screens/survey_screen { SurveyScreen }
 
@@ -12,6 +14,7 @@ view Page() {
   match navigation.place {
     :questions => <SurveyScreen/>
     :ranking => <RankingScreen/>
+    :drill => <DrillScreen key={saved.learner.id}/>
   }
   <Announcer/>
 }

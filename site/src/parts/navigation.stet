@@ -6,6 +6,7 @@ import ../saved
 pub table Place | label: Str  | icon: icons.Drawing {
   questions     | "Questions" | icons.message_circle_question_mark
   ranking       | "Ranking"   | icons.list_ordered
+  drill         | "Drill"     | icons.repeat
 }
 
 pub live place = Place.from_name(router.query("screen") else "") else Place.questions

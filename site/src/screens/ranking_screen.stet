@@ -3,6 +3,7 @@ import ../parts/ring { Ring }
 import ../parts/screen { Screen }
 import ../rules/belief { beliefs_in, describe, table_order }
 import ../rules/chain { Circle, circles_in, links_in }
+import ../rules/drill
 import ../rules/operators { Operator }
 import ../rules/question { pairs_in }
 import ../rules/ranking { Tier, rank, standing_of }
@@ -103,6 +104,7 @@ view CircleCard(circle: Circle) {
 
 view Differences() {
   live differences = @beliefs.filter(belief => belief.differs_from_table())
+  live due_count = drill.due_pairs(saved.table, saved.learner.answers).size
 
   <section id="differences" aria-labelledby="differences-heading">
     <h2 id="differences-heading">"Where you and the table differ"</h2>
@@ -117,6 +119,18 @@ view Differences() {
           </li>
         }
       </ul>
+    }
+    if @due_count > 0 {
+      <p class="row">
+        <a class="button primary" href="?screen=drill">
+          "Drill {@due_count.with_noun("pair", "pairs")}"
+        </a>
+        if @due_count > @differences.size {
+          <span class="muted">
+            "That includes any pair with an answer that you missed or weren’t sure of."
+          </span>
+        }
+      </p>
     }
   </section>
 }

@@ -1,0 +1,69 @@
+import test_tabs { BrowserTab, css, open_tab, wait }
+import ../helpers { answer_survey, asked, heard, open_with, text_of, type_reply }
+
+with test_tabs
+
+// This learner has one pair wrong, and one right.
+fn open_drill() -> BrowserTab {
+  tab = open_with("language: Tiny\nprefix: negative\npostfix: squared\nprefix: not")
+  answer_survey(tab, ["(negative y) squared", "(not y) squared"])
+  tab.click("Show my ranking")
+  tab.click("Drill 1 pair")
+  tab
+}
+
+test "before any answer, the drill points to the questions" {
+  tab = open_tab("/?screen=drill")
+  expect text_of(tab, ".finish")
+    == "The drill is made from your answers, and you haven’t given any yet."
+  tab.press("1")
+  tab.click("Go to the questions")
+  expect text_of(tab, "h2") == "Question 1 of 35"
+}
+
+test "a pair is drilled until it's right twice in a row, and the ranking then follows" {
+  tab = open_drill()
+  var verdicts = List<Text>()
+  for key in ["2", "1", "3", "2", "2"] {
+    expect asked(tab) == "not y squared" and text_of(tab, "h2") == "1 pair to go"
+    tab.press(key)
+    verdicts.push(text_of(tab, ".verdict strong"))
+    tab.press("enter")
+  }
+
+  right = "Right: y squared is first."
+  expect verdicts == [right, "No: y squared is first.", "y squared is first.", right, right]
+  expect text_of(tab, ".finish") == "You now group every pair as Tiny does."
+  tab.click("Show my ranking")
+  expect tab.texts(css(".standing b")) == ["negative", "squared", "not"]
+  expect tab.is_visible("Each of these beliefs agrees with the table.")
+}
+
+test "feedback is announced, marks the table's part, and waits for the learner" {
+  tab = open_drill()
+  type_reply(tab, "not")
+  expect heard(tab)
+    == "No: y squared is first. In the table, “squared” goes before “not”. So it groups as not (y squared)."
+  expect text_of(tab, ".bracket.marked") == "2"
+  wait(48h)
+  expect tab.is_focused("Next")
+  tab.press("enter")
+  expect tab.is_focused("Or type your answer")
+  expect heard(tab) == "1 pair to go. not y squared. Which is first? 1: not y. 2: y squared."
+}
+
+test "a key that's pressed during feedback isn't another answer" {
+  tab = open_drill()
+  tab.press("2")
+  tab.press("2")
+  tab.click("Next")
+  expect text_of(tab, "h2") == "1 pair to go"
+}
+
+test "a first answer can't be undone once the drill has given it away" {
+  tab = open_drill()
+  tab.press("2")
+  tab.click("Questions")
+  tab.press("u")
+  expect heard(tab) == "There’s no answer to take back."
+}
