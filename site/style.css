@@ -39,11 +39,17 @@ h1 { font-size: clamp(1.6rem, 5vw, 2.3rem); }
 hgroup p { max-width: 44rem; margin-top: 0.4rem; font-size: 1rem; }
 
 h2 { margin: 0; font: 700 1.5rem var(--font-heading); }
-main > section { display: grid; grid-template-columns: minmax(0, 1fr); gap: 0.75rem; }
-main > section + section { margin-top: 0.75rem; }
+section, form { display: grid; grid-template-columns: minmax(0, 1fr); gap: 0.75rem; }
+form { gap: 0.5rem; max-width: none; }
+main > :not(hgroup) + section { margin-top: 0.75rem; }
 
 main > .question { gap: 1.25rem; padding: clamp(1rem, 3vw, 1.75rem); }
 .question > header { display: flex; flex-wrap: wrap; align-items: center; gap: 0.5rem 1.25rem; }
 .question h2 { font: 600 1rem var(--font-sans); }
 .question progress { flex: 1; width: auto; min-width: 4rem; }
 .finish { padding-block: 1.5rem; font: 1.5rem / 1.3 var(--font-heading); text-align: center; }
+
+.hint { color: var(--muted-foreground); font-size: 0.9rem; }
+.field-row { display: flex; gap: 0.5rem; }
+.field-row input { flex: 1; min-width: 0; }
+.grouped { font: 1.5rem / 1.3 var(--font-heading); }

@@ -1,4 +1,6 @@
 import site
+import widgets/dialog
+import ./screens/table_screen { TableScreen }
 import ./parts/announcer { Announcer }
 import ./parts/navigation { Masthead }
 import ./saved
@@ -15,6 +17,8 @@ view Page() {
     :questions => <SurveyScreen/>
     :ranking => <RankingScreen/>
     :drill => <DrillScreen key={saved.learner.id}/>
+    :table => <TableScreen/>
   }
   <Announcer/>
+  <dialog.ConfirmDialog/>
 }

@@ -2,24 +2,31 @@
 import storage
 import ./rules/answer { Answer }
 import ./rules/operators { Table }
-import ./rules/presets
+import ./rules/presets { Preset }
 import ./rules/question { Question, Side }
 import ./rules/roster { Roster }
 import ./rules/table_text
 
 // The two are saved apart, so that a table that can't be read doesn't cost anyone their answers.
-live table_slot = storage.slot<Text>("table", presets.sprout)
+live table_slot = storage.slot<Text>("table", Preset.sprout.text)
 
 var empty_roster = Roster(new_id())
 live roster_slot = storage.slot("learners", @empty_roster)
 
+pub live table_source = @table_slot.value
 pub live table = table_or_default(@table_slot.value)
 pub live learner = @roster_slot.value.current()
 
 fn table_or_default(text: Str) -> Table {
   table_text.read(text) catch _ {
-    table_text.read(presets.sprout) catch _ { panic("a preset is a valid table") }
+    table_text.read(Preset.sprout.text) catch _ { panic("a preset is a valid table") }
   }
+}
+
+// Fails with the table's problem, and saves nothing, if it has one.
+pub fn set_table(text: Str) {
+  _ = table_text.read(text)
+  @table_slot.set(text)
 }
 
 fn new_id() -> Int { Random.below(1_000_000_000_000) }

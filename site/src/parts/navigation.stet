@@ -7,6 +7,7 @@ pub table Place | label: Str  | icon: icons.Drawing {
   questions     | "Questions" | icons.message_circle_question_mark
   ranking       | "Ranking"   | icons.list_ordered
   drill         | "Drill"     | icons.repeat
+  table         | "Table"     | icons.rows_3
 }
 
 pub live place = Place.from_name(router.query("screen") else "") else Place.questions

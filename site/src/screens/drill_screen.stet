@@ -15,7 +15,7 @@ data Feedback { question: Question, chosen: Side?, was_typed: Bool }
 fn Feedback.is_right(self) -> Bool { @chosen == @question.correct() }
 
 fn Feedback.verdict(self) -> Text {
-  opening = if @is_right() { "Right: " } else if @chosen is none { "" } else { "No: " }
+  opening = if @is_right() { "Correct: " } else if @chosen is none { "" } else { "No: " }
   "{opening}{@question.part(@question.correct())} is first."
 }
 

@@ -31,7 +31,7 @@ test "a pair is drilled until it's right twice in a row, and the ranking then fo
     tab.press("enter")
   }
 
-  right = "Right: y squared is first."
+  right = "Correct: y squared is first."
   expect verdicts == [right, "No: y squared is first.", "y squared is first.", right, right]
   expect text_of(tab, ".finish") == "You now group every pair as Tiny does."
   tab.click("Show my ranking")

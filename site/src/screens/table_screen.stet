@@ -1,0 +1,136 @@
+// Where designers enter their table, hear it read back, and try expressions under it.
+import storage
+import widgets/dialog
+import ../parts/announcer { announce }
+import ../parts/screen { Screen }
+import ../rules/operators { Entry, Kind }
+import ../rules/presets { Preset }
+import ../rules/question { questions_in }
+import ../rules/table_text
+import ../saved
+import ./try_expression { TryExpression }
+
+// What's been typed and not yet saved outlasts a reload, and a visit to another screen.
+live draft = storage.slot<Text?>("table draft", none)
+live text = @draft.value else saved.table_source
+live is_changed = @text != saved.table_source
+
+pub view TableScreen() {
+  <Screen
+    title="The table of operators"
+    lead="This is for the language’s designers. If you’re a learner, answer the questions before you read it."
+  >
+    <div class="workbench">
+      <Editor/>
+      <Levels/>
+    </div>
+    <TryExpression/>
+  </Screen>
+}
+
+view Editor() {
+  var complaint = ""
+
+  fn type_in(typed: Text?) {
+    @draft.set(if typed == saved.table_source { none } else { typed })
+    @complaint = ""
+  }
+
+  fn save() {
+    saved.set_table(@text) catch problem { return complain(problem) }
+    type_in(none)
+    announce("Saved. {saved.table.language} has {summary()}.")
+  }
+
+  // The caret goes to the line that's wrong, which a listener can't find at a glance.
+  fn complain(problem: table_text.Problem) {
+    @complaint = problem.message()
+    announce("Not saved. {@complaint}")
+    earlier_lines = @text.split_inclusive('\n').first_items((problem.line else 1) - 1)
+    Window.focus("table-text")
+    Window.place_caret("table-text", earlier_lines.map(line => "{line}").join(""))
+  }
+
+  fn discard() {
+    type_in(none)
+    announce("The field has the saved table again.")
+    Window.focus("table-text")
+  }
+
+  action start_from(preset: Preset) {
+    skip if running
+
+    has_own_typing = @is_changed and not Preset.all.any(other => other.text == @text)
+    if has_own_typing
+        and not await dialog.confirm("Replace what you’ve typed?", accept: "Replace") {
+      return
+    }
+
+    type_in(preset.text)
+    announce("The field now has {preset.label}. Save the table to use it.")
+  }
+
+  <section aria-labelledby="editor-heading">
+    <h2 id="editor-heading">"Enter a table"</h2>
+    <form on.submit={save()}>
+      <label for="table-text">"One line for each level, from the one that goes first"</label>
+      <textarea
+        id="table-text"
+        spellcheck="false"
+        autocapitalize="none"
+        aria-describedby="table-problem table-hint"
+        aria-invalid={not @complaint.is_empty()}
+        value={@text}
+        on.input={type_in(value)}
+      ></textarea>
+      <p id="table-problem" class="danger">{@complaint}</p>
+      <p id="table-hint" class="hint">
+        "Begin a line with left, right, prefix or postfix, and a colon. Then give its operators’ spoken names, with commas between them. A symbol may follow a name, as in “left: times *, divided by /”."
+      </p>
+      <div class="row">
+        <button class="primary">"Save table"</button>
+        if @is_changed {
+          <button type="button" on.click={discard()}>"Discard changes"</button>
+          <span class="badge warning">"Not saved"</span>
+        }
+      </div>
+    </form>
+    <div class="row" role="group" aria-labelledby="presets-label">
+      <span id="presets-label" class="hint">"Or start from"</span>
+      for preset in Preset.all {
+        <button class="small" on.click={start_from(preset)}>{preset.label}</button>
+      }
+    </div>
+  </section>
+}
+
+fn summary() -> Text {
+  operator_count = saved.table.entries.size.with_noun("operator", "operators")
+  level_count = saved.table.levels().size.with_noun("level", "levels")
+  question_count = questions_in(saved.table).size.with_noun("question", "questions")
+  "{operator_count} on {level_count}, for {question_count}"
+}
+
+view Levels() {
+  <section aria-labelledby="levels-heading">
+    <h2 id="levels-heading">"In use: {saved.table.language}"</h2>
+    <p id="summary">"{summary()}."</p>
+    <ol class="levels card">
+      for at, level in saved.table.levels() key at {
+        <li><b>{level.map(with_symbol).join(", ")}</b><small>{describe(level[0].kind)}</small></li>
+      }
+    </ol>
+    <p class="hint">"Answers are kept when the table changes, and are judged by the new one."</p>
+  </section>
+}
+
+fn with_symbol(entry: Entry) -> Text {
+  if entry.symbol is some(symbol) { "{entry.name} {symbol}" } else { entry.name }
+}
+
+table describe(kind: Kind) -> Str {
+  :left    => "between two values, left to right"
+  :right   => "between two values, right to left"
+  :prefix  => "before its value"
+  :postfix => "after its value"
+}

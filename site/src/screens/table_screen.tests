@@ -1,0 +1,75 @@
+import test_tabs { css, open_tab }
+import ../helpers { answer_survey, heard, open_with, text_of }
+
+with test_tabs
+
+const field = "One line for each level, from the one that goes first"
+
+test "a saved table is read back, and is the one that's asked about" {
+  tab = open_tab("/?screen=table")
+  tab.type(field, "language: Tiny\nprefix: not !, negative\nright: then")
+  expect tab.is_visible("In use: Sprout") and tab.is_visible("Not saved")
+  tab.click("Save table")
+  expect heard(tab) == "Saved. Tiny has 3 operators on 2 levels, for 3 questions."
+  expect tab.texts(css(".levels b")) == ["not !, negative", "then"]
+  expect tab.texts(css(".levels small"))
+    == ["before its value", "between two values, right to left"]
+  expect not tab.is_visible("Not saved")
+  tab.click("Questions")
+  expect text_of(tab, "h2") == "Question 1 of 3"
+}
+
+test "a table with a mistake isn't saved, and the caret goes to its line" {
+  tab = open_tab("/?screen=table")
+  tab.type(field, "left: plus\nright: plus\nleft: times")
+  tab.click("Save table")
+  message = "Line 2: “plus” is already in the table. Give each operator a name of its own."
+  expect text_of(tab, "#table-problem") == message and heard(tab) == "Not saved. {message}"
+  expect tab.is_visible("In use: Sprout")
+  tab.press("q")
+  expect tab.value(field) == "left: plus\nqright: plus\nleft: times"
+}
+
+test "typing outlasts a reload, until it's discarded" {
+  tab = open_with("left: plus")
+  tab.click("Table")
+  tab.type(field, "left: pl")
+  tab.click("Questions")
+  tab.reload()
+  tab.click("Table")
+  expect tab.value(field) == "left: pl"
+  tab.click("Discard changes")
+  expect tab.value(field) == "left: plus" and tab.is_focused(field)
+}
+
+test "a preset asks before it replaces typing" {
+  tab = open_tab("/?screen=table")
+  tab.click("C")
+  tab.click("Smalltalk")
+  expect tab.value(field).starts_with("language: Smalltalk")
+  tab.type(field, "left: mine")
+  tab.click("C")
+  tab.click("Cancel")
+  expect tab.value(field) == "left: mine"
+  tab.click("C")
+  tab.click("Replace")
+  tab.click("Save table")
+  expect text_of(tab, "#summary") == "9 operators on 9 levels, for 72 questions."
+}
+
+test "old answers are judged by a new table" {
+  tab = open_with("prefix: not\npostfix: squared")
+  answer_survey(tab, ["not (y squared)"])
+  tab.click("Drill")
+  expect text_of(tab, "h2") == "1 pair to go"
+  tab.click("Table")
+  tab.type(field, "postfix: squared\nprefix: not")
+  tab.click("Save table")
+  tab.click("Drill")
+  expect text_of(tab, "h2") == "Nothing left to drill"
+}
+
+test "a saved table that can't be read gives way to the first preset" {
+  tab = open_with("nonsense")
+  expect text_of(tab, "h2") == "Question 1 of 35"
+}
