@@ -1,5 +1,6 @@
 import site
 import widgets/dialog
+import ./screens/learners_screen { LearnersScreen }
 import ./screens/table_screen { TableScreen }
 import ./parts/announcer { Announcer }
 import ./parts/navigation { Masthead }
@@ -18,6 +19,7 @@ view Page() {
     :ranking => <RankingScreen/>
     :drill => <DrillScreen key={saved.learner.id}/>
     :table => <TableScreen/>
+    :learners => <LearnersScreen/>
   }
   <Announcer/>
   <dialog.ConfirmDialog/>

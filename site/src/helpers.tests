@@ -28,3 +28,11 @@ pub fn answer_survey(tab: BrowserTab, groupings: [Text]) {
     tab.press(if grouping.is_empty() { "3" } else if grouping.starts_with("(") { "1" } else { "2" })
   }
 }
+
+// Adds a learner, and goes to their questions.
+pub fn add_learner(tab: BrowserTab, name: Str) {
+  tab.click("Learners")
+  tab.type("Name of another learner", name)
+  tab.click("Add learner")
+  tab.click("Questions")
+}

@@ -4,7 +4,7 @@ import ./rules/answer { Answer }
 import ./rules/operators { Table }
 import ./rules/presets { Preset }
 import ./rules/question { Question, Side }
-import ./rules/roster { Roster }
+import ./rules/roster { Learner, Roster }
 import ./rules/table_text
 
 // The two are saved apart, so that a table that can't be read doesn't cost anyone their answers.
@@ -15,6 +15,7 @@ live roster_slot = storage.slot("learners", @empty_roster)
 
 pub live table_source = @table_slot.value
 pub live table = table_or_default(@table_slot.value)
+pub live learners = @roster_slot.value.learners
 pub live learner = @roster_slot.value.current()
 
 fn table_or_default(text: Str) -> Table {
@@ -39,4 +40,22 @@ pub fn record(question: Question, chosen: Side?) {
 pub fn take_back_answer() {
   id = @learner.id
   @roster_slot.change(roster => roster.take_back_answer(id))
+}
+
+pub fn select_learner(id: Int) { @roster_slot.change(roster => roster.select(id)) }
+
+pub fn rename_learner(id: Int, name: Str) { @roster_slot.change(roster => roster.rename(id, name)) }
+
+// The new learner becomes the one who's answering.
+pub fn add_learner(name: Str) {
+  id = new_id()
+  @roster_slot.change(roster => {
+    roster.add(Learner { id, name })
+    roster.select(id)
+  })
+}
+
+pub fn remove_learner(id: Int) {
+  spare_id = new_id()
+  @roster_slot.change(roster => roster.remove(id, spare_id))
 }

@@ -1,5 +1,6 @@
 // The learners whose answers this browser holds, and which of them is answering.
 import json { Json }
+import unicode
 import ./answer { Answer }
 
 // The id is random. It tells apart learners who share a name, and shuffles their questions.
@@ -39,4 +40,52 @@ pub fn Roster.record(edit self, id: Int, answer: Answer) {
 pub fn Roster.take_back_answer(edit self, id: Int) {
   at = @index_of(id) else return
   _ = @learners[at].answers.pop()
+}
+
+pub fn Roster.select(edit self, id: Int) {
+  claim @learners == old @learners
+
+  @current_index = @index_of(id) else return
+}
+
+pub fn Roster.rename(edit self, id: Int, name: Str) {
+  at = @index_of(id) else return
+  free = free_name(name, taken: @learners.filter(other => other.id != id))
+  @learners[at].name = free
+}
+
+// Does nothing if a learner has that id already.
+pub fn Roster.add(edit self, learner: Learner) {
+  claim (old @learners).is_prefix_of(@learners) and @learners.any(it => it.id == learner.id)
+  claim @current() == old @current()
+
+  if @index_of(learner.id) is not none { return }
+  name = free_name(learner.name, taken: @learners)
+  @learners.push(Learner { ..learner, name })
+}
+
+// Someone always has to be answering, so the only learner gives way to a new one with `spare_id`.
+pub fn Roster.remove(edit self, id: Int, spare_id: Int) {
+  claim every learner in old @learners { learner.id == id or @learners.has(learner) }
+  claim if spare_id != id { not @learners.any(learner => learner.id == id) }
+  claim if old @current().id != id { @current() == old @current() }
+
+  at = @index_of(id) else return
+  if @learners.size == 1 {
+    self = Roster(spare_id)
+  } else {
+    _ = @learners.remove(at)
+    if @current_index >= max(at, 1) { @current_index -= 1 }
+  }
+}
+
+// A listener can only tell learners apart by name, so a second Ada becomes "Ada (2)".
+fn free_name(wanted: Str, taken: [Learner]) -> Text {
+  var name: Text = wanted.trim(), number = 1
+  while taken.any(learner => unicode.equals_no_case(learner.name, name)) {
+    number += 1
+    name = "{wanted.trim()} ({number})"
+  }
+
+  name
 }

@@ -1,0 +1,50 @@
+import test_tabs { css, open_tab }
+import ../helpers { add_learner, heard, text_of }
+
+with test_tabs
+
+test "each learner has their own place in the survey" {
+  tab = open_tab("/")
+  tab.press("1")
+  add_learner(tab, " Ada ")
+  expect text_of(tab, "h2") == "Question 1 of 35" and text_of(tab, ".who") == "Sprout · Ada"
+  for key in ["1", "2", "3"] { tab.press(key) }
+  tab.click("Learners")
+  expect tab.texts(css(".roster small"))
+    == ["1 of 35 questions answered", "3 of 35 questions answered"]
+  tab.click("Switch to Learner 1")
+  expect tab.is_focused(css("h2", text: "Answering now: Learner 1"))
+  tab.click("Questions")
+  expect text_of(tab, "h2") == "Question 2 of 35"
+}
+
+test "no two learners have the same name, and none has a blank one" {
+  tab = open_tab("/")
+  add_learner(tab, "Ada")
+  add_learner(tab, "ada")
+  tab.click("Learners")
+  tab.type("New name for ada (2)", "Learner 1")
+  tab.click("Rename")
+  expect heard(tab) == "Renamed to Learner 1 (2)."
+  tab.type("Name of another learner", "  ")
+  tab.click("Add learner")
+  expect tab.texts(css(".roster b")) == ["Learner 1", "Ada", "Learner 1 (2)"]
+}
+
+test "deleting a learner asks first, and deleting the only one starts afresh" {
+  tab = open_tab("/")
+  add_learner(tab, "Ada")
+  tab.press("1")
+  tab.click("Learners")
+  tab.click("Delete Ada")
+  expect tab.is_visible("Delete Ada and their 1 answer?")
+  tab.click("Cancel")
+  tab.click("Delete Learner 1")
+  tab.click("Delete")
+  expect tab.texts(css(".roster b")) == ["Ada"]
+  expect tab.is_focused(css("h2", text: "Answering now: Ada"))
+  tab.click("Delete Ada")
+  tab.click("Delete")
+  expect tab.texts(css(".roster b")) == ["Learner 1"]
+  expect text_of(tab, ".roster small") == "0 of 35 questions answered"
+}
