@@ -1,5 +1,6 @@
 import site
 import widgets/dialog
+import ./screens/report_screen { ReportScreen }
 import ./screens/learners_screen { LearnersScreen }
 import ./screens/table_screen { TableScreen }
 import ./parts/announcer { Announcer }
@@ -19,6 +20,7 @@ view Page() {
     :ranking => <RankingScreen/>
     :drill => <DrillScreen key={saved.learner.id}/>
     :table => <TableScreen/>
+    :surprises => <ReportScreen/>
     :learners => <LearnersScreen/>
   }
   <Announcer/>

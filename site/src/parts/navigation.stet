@@ -8,6 +8,7 @@ pub table Place | label: Str  | icon: icons.Drawing {
   ranking       | "Ranking"   | icons.list_ordered
   drill         | "Drill"     | icons.repeat
   table         | "Table"     | icons.rows_3
+  surprises     | "Surprises" | icons.zap
   learners      | "Learners"  | icons.users
 }
 

@@ -8,6 +8,10 @@ import ./operators { Entry, Table, goes_first }
 pub type Side = left | right
 pub Side is Json
 
+pub fn Side.other(self) -> Side {
+  if self == :left { :right } else { :left }
+}
+
 pub data Question { left: Entry, right: Entry } where can_meet(left, right)
 
 fn can_meet(left: Entry, right: Entry) -> Bool {
