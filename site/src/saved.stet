@@ -4,7 +4,7 @@ import ./rules/answer { Answer }
 import ./rules/operators { Table }
 import ./rules/presets { Preset }
 import ./rules/question { Question, Side }
-import ./rules/roster { Learner, Roster }
+import ./rules/roster { Learner, Merge, Roster }
 import ./rules/table_text
 
 // The two are saved apart, so that a table that can't be read doesn't cost anyone their answers.
@@ -59,3 +59,5 @@ pub fn remove_learner(id: Int) {
   spare_id = new_id()
   @roster_slot.change(roster => roster.remove(id, spare_id))
 }
+
+pub fn merge_learner(sent: Learner) -> Merge { @roster_slot.change(roster => roster.merge(sent)) }

@@ -64,6 +64,33 @@ pub fn Roster.add(edit self, learner: Learner) {
   @learners.push(Learner { ..learner, name })
 }
 
+pub type Merge = added | updated | unchanged
+
+// Takes in a learner's answers from another browser. They may have sent them before, and the copies
+// may be opened in any order.
+pub fn Roster.merge(edit self, sent: Learner) -> Merge {
+  // Nobody else's answers change, and an older copy never takes any away.
+  claim every at, learner in old @learners {
+    if learner.id == sent.id {
+      @learners[at].answers.size >= learner.answers.size
+    } else {
+      @learners[at] == learner
+    }
+  }
+
+  at = @index_of(sent.id) else {
+    @add(sent)
+    return :added
+  }
+
+  if sent.answers == @learners[at].answers or sent.answers.size < @learners[at].answers.size {
+    return :unchanged
+  }
+
+  @learners[at].answers = sent.answers
+  :updated
+}
+
 // Someone always has to be answering, so the only learner gives way to a new one with `spare_id`.
 pub fn Roster.remove(edit self, id: Int, spare_id: Int) {
   claim every learner in old @learners { learner.id == id or @learners.has(learner) }

@@ -5,6 +5,7 @@ import ../parts/screen { Screen }
 import ../rules/roster { Learner }
 import ../rules/survey
 import ../saved
+import ./exchange { CollectAnswers, SendAnswers }
 
 pub view LearnersScreen() {
   <Screen
@@ -31,6 +32,8 @@ pub view LearnersScreen() {
         />
       </div>
     </section>
+    <SendAnswers/>
+    <CollectAnswers/>
   </Screen>
 }
 

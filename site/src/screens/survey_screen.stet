@@ -73,6 +73,9 @@ pub view SurveyScreen() {
     <div class="row">
       // It isn't `disabled`, since that would drop the focus when the last answer is taken back.
       <button aria-disabled={@undoable is none} on.click={undo()}>"Undo last answer"</button>
+      if @question is none {
+        <a class="button" href="?screen=learners">"Send my answers"</a>
+      }
       <a class="button end" class.primary={@question is none} href="?screen=ranking">
         if @question is none { "Show my ranking" } else { "Show my ranking so far" }
       </a>

@@ -1,0 +1,88 @@
+// A learner's answers as plain text, which they can send to the designers by any means.
+//
+//     Answers from: Ada
+//     Learner number: 4821
+//     x plus y times z: y times z
+//     not y equals z: not sure
+//
+// No operator's name has x, y or z in it, so a sheet can be read without its table.
+import ./answer { Answer }
+import ./operators { Operator }
+import ./roster { Learner }
+import ./words
+
+const name_label = "Answers from:"
+const number_label = "Learner number:"
+
+pub fn write(learner: Learner) -> Text {
+  header: List<Text> = ["{name_label} {learner.name}", "{number_label} {learner.id}"]
+  (header + learner.answers.map(line_for)).join("\n") + "\n"
+}
+
+fn line_for(answer: Answer) -> Text {
+  before = if answer.left.takes_left_value() { "x {answer.left.name}" } else { answer.left.name }
+  after = if answer.right.takes_right_value() { "{answer.right.name} z" } else { answer.right.name }
+  chosen = match answer.chosen {
+    some(:left) => "{before} y"
+    some(:right) => "y {after}"
+    none => "not sure"
+  }
+
+  "{before} y {after}: {chosen}"
+}
+
+pub type Problem = no_sheet | no_number(line: Int) | not_an_answer(line: Int)
+
+// Reads one sheet, or several in a row. Any text before the first, such as a greeting, is skipped.
+pub fn read(text: Str) -> List<Learner> {
+  var learners = List<Learner>(), name: Text? = none, name_line = 0
+  for index, whole_line in text.lines() {
+    line = whole_line.trim_start_chars(ascii_set("> \t")).trim()  // A mail may have quoted it.
+    if line.is_empty() { continue }
+    if name.take() is some(named) {
+      id = number_in(line) else fail Problem.no_number(name_line)
+      learners.push(Learner { id, name: named })
+    } else if line.strip_prefix(name_label) is some(rest) {
+      name = if rest.is_blank() { "Learner" } else { rest.trim() }
+      name_line = index + 1
+    } else if edit learners.last() is some(learner) {
+      learner.answers.push(answer_in(line) else fail Problem.not_an_answer(index + 1))
+    }
+  }
+
+  if name is not none { fail Problem.no_number(name_line) }
+  if learners.is_empty() { fail Problem.no_sheet }
+  learners
+}
+
+fn number_in(line: Str) -> Int? { (try line.strip_prefix(number_label)).trim().to_int() }
+
+fn answer_in(line: Str) -> Answer? {
+  (asked, some(reply)) = line.cut(':') else return none
+  expression = tidy(asked)
+  (before, some(after)) = expression.cut_text(" y ") else return none
+  left = match before.strip_prefix("x ") {
+    some(name) => Operator { name, position: :infix }
+    none => Operator { name: before, position: :prefix }
+  }
+
+  right = match after.strip_suffix(" z") {
+    some(name) => Operator { name, position: :infix }
+    none => Operator { name: after, position: :postfix }
+  }
+
+  chosen = tidy(reply)
+  if chosen == "{before} y" { return Answer { left, right, chosen: :left } }
+  if chosen == "y {after}" { return Answer { left, right, chosen: :right } }
+  if chosen == "not sure" { Answer { left, right, chosen: none } } else { none }
+}
+
+fn tidy(text: Str) -> Text { words.split(text).join(" ") }
+
+pub fn Problem.message(self) -> Text {
+  match self {
+    :no_sheet => "There are no answers in that. They begin with a line such as “{name_label} Ada”."
+    :no_number(line) => "Line {line} has to be followed by the learner’s number."
+    :not_an_answer(line) => "Line {line} isn’t an answer."
+  }
+}

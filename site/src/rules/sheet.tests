@@ -1,0 +1,34 @@
+import ./helpers { answers_of, generated_answers, table_of }
+import ./question { Side }
+
+const sample = "postfix: is null\nprefix: not, not sure\nleft: divided by, größer"
+
+test "a sheet has a plain line for each answer" {
+  answers =
+    answers_of(table_of(sample), ["(not y) is null", "x größer (y divided by z)", "not y größer z"])
+  expect write(Learner { id: 7, name: "Ada: Jr", answers }) == """
+    Answers from: Ada: Jr
+    Learner number: 7
+    not y is null: not y
+    x größer y divided by z: y divided by z
+    not y größer z: not sure
+
+    """
+}
+
+test "sheets read back, even when they're quoted in a mail" (picks: List<(u8, Side?)>, id: Int) {
+  ada = Learner { id, name: "Ada: Jr", answers: generated_answers(table_of(sample), picks) }
+  ben = Learner { id: 2, name: "Ben" }
+  expect read(write(ada)) == [ada]
+  expect read("Hello!\n\n{write(ben)}\n{write(ada)}".replace("\n", "\r\n> ")) == [ben, ada]
+}
+
+test "a damaged sheet is refused by its line" {
+  header = "Answers from: Ada\nLearner number: 7\n"
+  expect read("x plus y times z: x plus y") fails Problem.no_sheet
+  expect read("\nAnswers from: Ada") fails Problem.no_number(2)
+  expect read("Answers from: Ada\nnot y plus z: not y") fails Problem.no_number(1)
+  for line in ["x plus y times z: x plus", "x plus y times z", "plus: not sure"] {
+    expect read("{header}{line}") fails Problem.not_an_answer(3)
+  }
+}

@@ -1,0 +1,88 @@
+// With no server, answers travel from a learner to the designers as plain text.
+import browser
+import uploads
+import ../parts/announcer { announce }
+import ../parts/copying { CopyButton }
+import ../rules/sheet
+import ../saved
+
+pub view SendAnswers() {
+  live text = sheet.write(saved.learner)
+
+  <section aria-labelledby="send-heading">
+    <h2 id="send-heading">"Send your answers to the designers"</h2>
+    if saved.learner.answers.is_empty() {
+      <p class="muted">"{saved.learner.name} has no answers to send yet."</p>
+    } else {
+      <p>
+        "They’re plain text, with your name and a line for each answer, to paste into a message or attach."
+      </p>
+      <div class="row">
+        <button on.click={Files.download(File([@text], "operator-answers.txt"))}>
+          "Download my answers"
+        </button>
+        <CopyButton label="Copy my answers" text={@text}/>
+      </div>
+    }
+  </section>
+}
+
+pub view CollectAnswers() {
+  var pasted = ""
+  var outcome = ""
+
+  fn tell(message: Str) {
+    @outcome = message
+    announce(message)
+  }
+
+  fn collect_pasted() {
+    message = collect(@pasted) catch problem {
+      return tell("Nothing was added. {problem.message()}")
+    }
+
+    @pasted = ""
+    tell(message)
+  }
+
+  action collect_files(files: List<File>) {
+    queue if running
+
+    var messages = List<Text>()
+    for file in files {
+      text = (await Files.read_text(file)) else ""
+      messages.push(collect(text) catch problem { "{Files.name(file)}: {problem.message()}" })
+    }
+
+    tell(messages.join(" "))
+  }
+
+  <section aria-labelledby="collect-heading">
+    <h2 id="collect-heading">"Add answers that were sent to you"</h2>
+    <form on.submit={collect_pasted()}>
+      <label for="sheets">"Paste one learner’s answers, or several"</label>
+      <textarea id="sheets" rows="3" spellcheck="false" value={edit @pasted}></textarea>
+      <div class="row">
+        <button>"Add these answers"</button>
+        <uploads.FileButton accept=".txt,text/plain" on.files={collect_files(value)}>
+          "Open files"
+        </uploads.FileButton>
+      </div>
+    </form>
+    if not @outcome.is_empty() { <p id="collected" class="alert">{@outcome}</p> }
+  </section>
+}
+
+// Returns a sentence for each learner in the text.
+fn collect(text: Str) -> Text {
+  var sentences = List<Text>()
+  for learner in sheet.read(text) {
+    sentences.push(match saved.merge_learner(learner) {
+      :added => "Added {learner.name}, with {learner.answers.size.with_noun("answer", "answers")}."
+      :updated => "Updated {learner.name}."
+      :unchanged => "There’s nothing new from {learner.name}."
+    })
+  }
+
+  sentences.join(" ")
+}

@@ -1,0 +1,57 @@
+import test_tabs { css, open_tab }
+import ../helpers { heard, text_of }
+
+with test_tabs
+
+const field = "Paste one learner’s answers, or several"
+const from_ada = "Answers from: Ada\nLearner number: 7\nnegative y power z: negative y\n"
+
+test "answers go from a learner's browser to a designer's" {
+  learner = open_tab("/", browser: "learner")
+  for key in ["1", "2", "3"] { learner.press(key) }
+  learner.click("Learners")
+  learner.click("Copy my answers")
+  learner.click("Download my answers")
+  text = learner.copied() else ""
+  expect text.lines().size == 5 and learner.downloads().map(file => file.text()) == [text]
+
+  designer = open_tab("/?screen=learners", browser: "designer")
+  designer.type(field, text)
+  designer.click("Add these answers")
+  expect designer.texts(css(".roster b")) == ["Learner 1", "Learner 1 (2)"]
+  expect designer.texts(css(".roster small"))
+    == ["0 of 35 questions answered", "3 of 35 questions answered"]
+}
+
+test "a learner who sends their answers twice counts once, and an old copy takes none away" {
+  tab = open_tab("/?screen=learners")
+  var outcomes = List<Text>()
+  for text in ["{from_ada}", "{from_ada}", "{from_ada}not y and z: y and z", "{from_ada}"] {
+    tab.type(field, text)
+    tab.click("Add these answers")
+    outcomes.push(heard(tab))
+  }
+
+  nothing = "There’s nothing new from Ada."
+  expect outcomes == ["Added Ada, with 1 answer.", nothing, "Updated Ada.", nothing]
+  tab.click("Surprises")
+  expect tab.texts(css(".stats dd")) == ["1", "2", "2"]
+}
+
+test "damaged text adds nobody, and stays in the field" {
+  tab = open_tab("/?screen=learners")
+  tab.type(field, "{from_ada}Cheers")
+  tab.click("Add these answers")
+  expect text_of(tab, "#collected") == "Nothing was added. Line 4 isn’t an answer."
+  expect tab.count(css(".roster li")) == 1 and tab.value(field) == "{from_ada}Cheers"
+}
+
+test "answers are opened from a file, and another kind of file is refused" {
+  tab = open_tab("/?screen=learners")
+  tab.add_file("ada.txt", "text/plain", from_ada.bytes)
+  tab.add_file("photo.txt", "text/plain", [255, 216, 255])
+  tab.type(css("input[type=file]"), "ada.txt")
+  expect heard(tab) == "Added Ada, with 1 answer."
+  tab.type(css("input[type=file]"), "photo.txt")
+  expect heard(tab).starts_with("photo.txt: There are no answers in that.")
+}
