@@ -1,20 +1,31 @@
 import site
 import widgets/dialog
-import ./screens/report_screen { ReportScreen }
-import ./screens/learners_screen { LearnersScreen }
-import ./screens/table_screen { TableScreen }
 import ./parts/announcer { Announcer }
 import ./parts/navigation { Masthead }
 import ./saved
 import ./screens/drill_screen { DrillScreen }
+import ./screens/invitation { InvitationScreen }
+import ./screens/learners_screen { LearnersScreen }
 import ./screens/ranking_screen { RankingScreen }
+import ./screens/report_screen { ReportScreen }
 import ./screens/survey_screen { SurveyScreen }
+import ./screens/table_screen { TableScreen }
 
 // The page has no routes, so it works from any folder of any static host.
 const config = site.Config { base: "./" }
 
 view Page() {
   <Masthead/>
+  if invitation.offered is some(packed) {
+    <InvitationScreen packed={packed}/>
+  } else {
+    <ChosenScreen/>
+  }
+  <Announcer/>
+  <dialog.ConfirmDialog/>
+}
+
+view ChosenScreen() {
   match navigation.place {
     :questions => <SurveyScreen/>
     :ranking => <RankingScreen/>
@@ -23,6 +34,4 @@ view Page() {
     :surprises => <ReportScreen/>
     :learners => <LearnersScreen/>
   }
-  <Announcer/>
-  <dialog.ConfirmDialog/>
 }

@@ -8,6 +8,7 @@ import ../rules/presets { Preset }
 import ../rules/question { questions_in }
 import ../rules/table_text
 import ../saved
+import ./invitation { InviteLearners }
 import ./try_expression { TryExpression }
 
 // What's been typed and not yet saved outlasts a reload, and a visit to another screen.
@@ -25,6 +26,7 @@ pub view TableScreen() {
       <Levels/>
     </div>
     <TryExpression/>
+    <InviteLearners/>
   </Screen>
 }
 

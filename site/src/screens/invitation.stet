@@ -1,0 +1,76 @@
+// A link that carries a table to a learner. The table is in the address's fragment, which browsers
+// don't send to the host.
+import browser
+import router
+import ../parts/copying { CopyButton }
+import ../parts/screen { Screen }
+import ../rules/operators { Table }
+import ../rules/presets { Preset }
+import ../rules/question { questions_in }
+import ../rules/table_link
+import ../rules/table_text
+import ../saved
+
+const marker = "table="
+
+pub live offered: Text? = router.fragment().strip_prefix(marker).map(text => "{text}")
+
+pub view InviteLearners() {
+  var page_address = "{window.location.origin}{window.location.pathname}"
+  live link = "{@page_address}#{marker}{table_link.pack(saved.table_source)}"
+
+  <section aria-labelledby="invite-heading">
+    <h2 id="invite-heading">"Invite learners"</h2>
+    <p>
+      "The link has the saved table in it, and goes to the questions without showing it. Learners can then send you their answers from the Learners screen."
+    </p>
+    <div class="row"><CopyButton label="Copy the link for learners" text={@link}/></div>
+  </section>
+}
+
+// Following a link changes nothing until the person agrees.
+pub view InvitationScreen(packed: Str) {
+  live text = table_link.unpack(packed) else ""
+  live table: Table? = table_text.read(@text) catch _ { none }
+
+  if @table is some(table) {
+    <Screen
+      title="Try the operators of {table.language}"
+      lead="Its designers want to know how you’d expect its expressions to group."
+    >
+      <Offer table={table} text={@text}/>
+    </Screen>
+  } else {
+    <Screen
+      title="That link is damaged"
+      lead="Its table can’t be read. Ask the designers to send it again."
+    >
+      <div class="row"><a class="button" href="?screen=questions">"Go on without it"</a></div>
+    </Screen>
+  }
+}
+
+view Offer(table: Table, text: Str) {
+  live would_replace_work =
+    saved.table_source != text and not Preset.all.any(it => it.text == saved.table_source)
+
+  fn accept() {
+    saved.set_table(text) catch _ { panic("only a table that can be read is offered") }
+    router.replace("?screen=questions")
+  }
+
+  <div class="card stack">
+    <p id="offer">
+      "It takes {questions_in(table).size.with_noun("short question", "short questions")}, with no time limit, and you can stop whenever you like."
+    </p>
+    if @would_replace_work {
+      <p class="alert warning">
+        "This replaces the table for {saved.table.language} that’s saved in this browser. Answers are kept."
+      </p>
+    }
+    <div class="row">
+      <button class="primary" on.click={accept()}>"Start the questions"</button>
+      if @would_replace_work { <a class="button" href="?screen=table">"Keep my table"</a> }
+    </div>
+  </div>
+}
