@@ -44,7 +44,7 @@ form { gap: 0.5rem; max-width: none; }
 main > :not(hgroup) + section { margin-top: 0.75rem; }
 
 main > .question { gap: 1.25rem; padding: clamp(1rem, 3vw, 1.75rem); }
-.question > header { display: flex; flex-wrap: wrap; align-items: center; gap: 0.5rem 1.25rem; }
+.question > header { display: flex; flex-wrap: wrap; align-items: center; justify-content: space-between; gap: 0.5rem 1.25rem; }
 .question h2 { font: 600 1rem var(--font-sans); }
 .question progress { flex: 1; width: auto; min-width: 4rem; }
 .finish { padding-block: 1.5rem; font: 1.5rem / 1.3 var(--font-heading); text-align: center; }

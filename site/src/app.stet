@@ -2,6 +2,7 @@ import site
 import widgets/dialog
 import ./parts/announcer { Announcer }
 import ./parts/navigation { Masthead }
+import ./parts/voice { BrowserVoice, Voice }
 import ./saved
 import ./screens/drill_screen { DrillScreen }
 import ./screens/invitation { InvitationScreen }
@@ -13,6 +14,8 @@ import ./screens/table_screen { TableScreen }
 
 // The page has no routes, so it works from any folder of any static host.
 const config = site.Config { base: "./" }
+
+with Voice = BrowserVoice {}
 
 view Page() {
   <Masthead/>

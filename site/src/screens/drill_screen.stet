@@ -1,6 +1,6 @@
 // The drill. Feedback on an answer stays until the learner moves on.
 import icons { Icon }
-import ../parts/announcer { announce }
+import ../parts/announcer { ReadAloudSwitch, announce }
 import ../parts/asking { Choices, ReplyField, prompt, reply_for_key }
 import ../parts/figure { Figure }
 import ../parts/screen { Screen }
@@ -69,7 +69,10 @@ pub view DrillScreen() {
     on.keydown={if reply_for_key(event) is some(reply) { handle(reply) }}
   >
     <section class="card question" aria-labelledby="drill-heading">
-      <header><h2 id="drill-heading" tabindex="-1">{@heading}</h2></header>
+      <header>
+        <h2 id="drill-heading" tabindex="-1">{@heading}</h2>
+        <ReadAloudSwitch opening={@feedback?.spoken() else @spoken}/>
+      </header>
       if @feedback is some(given) {
         <Figure question={given.question} marked={given.question.correct()}/>
         <Verdict feedback={given} on.next={move_on(given)}/>

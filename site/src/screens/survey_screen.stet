@@ -1,5 +1,5 @@
 // The first screen, which asks what the learner expects.
-import ../parts/announcer { announce }
+import ../parts/announcer { ReadAloudSwitch, announce }
 import ../parts/asking { Choices, ReplyField, prompt, reply_for_key }
 import ../parts/figure { Figure }
 import ../parts/screen { Screen }
@@ -55,6 +55,7 @@ pub view SurveyScreen() {
       <header>
         <h2 id="question-heading" tabindex="-1">{@heading}</h2>
         <progress aria-hidden="true" value={@progress.answered} max={@progress.total}></progress>
+        <ReadAloudSwitch opening={@spoken}/>
       </header>
       if @question is some(question) {
         <Figure question={question}/>

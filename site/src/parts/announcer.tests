@@ -1,0 +1,31 @@
+import test_tabs { open_tab }
+import ../helpers { heard }
+
+data FakeVoice {}
+
+FakeVoice is Voice {
+  fn is_available(self) -> Bool { true }
+  fn say(self, _text: Str) {}
+  fn hush(self) {}
+}
+
+test "the page speaks only while Read aloud is on" with test_tabs, Voice = FakeVoice {} {
+  tab = open_tab("/")
+  tab.press("1")
+  second_question = heard(tab)
+  tab.click("Read aloud")
+  tab.press("1")
+  third_question = heard(tab)
+  tab.click("Read aloud")
+  tab.press("1")
+  expect Voice.say.calls.map(call => call.args.text) == [second_question, third_question]
+  expect Voice.hush.calls.size == 1
+}
+
+test "an announcement doesn't linger on the next screen" with test_tabs {
+  tab = open_tab("/")
+  tab.press("1")
+  expect heard(tab).starts_with("Question 2")
+  tab.click("Ranking")
+  expect heard(tab) == ""
+}
