@@ -28,7 +28,7 @@ main {
   gap: 1.5rem;
   min-height: 80dvh;
   padding-block: 2rem 4rem;
-  overflow-wrap: break-word;
+  overflow-wrap: anywhere;
 }
 
 /* The page moves the focus to these for a screen reader's sake. They aren't controls. */

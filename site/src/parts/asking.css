@@ -49,5 +49,6 @@ kbd {
 
 @media (max-width: 40rem) {
   .choices { grid-template-columns: 1fr; gap: 0.5rem; }
+  .reply { grid-template-columns: minmax(0, 1fr); }
   button { min-height: 3rem; }
 }

@@ -59,6 +59,14 @@ pub view ReplyField(question: Question, hint: Str, on.reply: Reply) {
   var typed = ""
   var complaint = ""
 
+  // The field stays, to keep the focus. What was typed for one question mustn't answer the next.
+  task start_afresh {
+    restart on question
+
+    @typed = ""
+    @complaint = ""
+  }
+
   fn submit() {
     understood = reply.read(question, @typed)
     @complaint = if understood is none {

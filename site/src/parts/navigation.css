@@ -28,5 +28,9 @@ nav a:hover { color: var(--foreground); }
 nav a[aria-current] { border-color: var(--primary-text); color: var(--foreground); font-weight: 600; }
 
 @media (max-width: 40rem) {
-  nav { display: grid; grid-template-columns: repeat(3, auto); gap: 0 0.75rem; }
+  nav { display: grid; grid-template-columns: repeat(auto-fit, minmax(5.75rem, 1fr)); gap: 0 0.25rem; font-size: 0.9rem; }
+}
+
+@media (max-width: 22rem) {
+  nav :global(svg) { display: none; }
 }

@@ -70,9 +70,9 @@ view LearnerRow(learner: Learner) {
 
   <li>
     <p>
-      <b>{learner.name}</b>
+      <b>"{learner.name} "</b>
       <small>
-        "{@progress.answered} of {@progress.total.with_noun("question", "questions")} answered"
+        "{@progress.answered.with_commas()} of {@progress.total.with_noun("question", "questions")} answered"
       </small>
     </p>
     if learner.id == saved.learner.id {

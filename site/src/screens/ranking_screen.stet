@@ -20,7 +20,7 @@ pub view RankingScreen() {
 
   <Screen
     title="The order you believe in"
-    lead="Your latest answers show what you believe about {@beliefs.size} of {@pair_count.with_noun("pair", "pairs")} of operators."
+    lead="Your latest answers show what you believe about {@beliefs.size.with_commas()} of {@pair_count.with_noun("pair", "pairs")} of operators."
   >
     if @beliefs.is_empty() {
       <div class="card empty">
@@ -65,7 +65,7 @@ view TierRow(tier: Tier) {
 
 view Standing(operator: Operator) {
   <p class="standing">
-    <b>{operator.name}</b>
+    <b>"{operator.name} "</b>
     <span>{standing_of(operator, @links).spoken()}</span>
   </p>
 }

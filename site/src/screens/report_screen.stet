@@ -96,7 +96,9 @@ view EveryPair() {
 
   <section aria-labelledby="pairs-heading">
     <h2 id="pairs-heading">"Every pair that’s been asked"</h2>
-    <data_table.Table table={@table} label="Learners’ first answers, by pair"/>
+    <div class="card">
+      <data_table.Table table={@table} label="Learners’ first answers, by pair"/>
+    </div>
     if @table.page_count > 1 { <data_table.Footer table={@table}/> }
   </section>
 }

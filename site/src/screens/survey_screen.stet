@@ -15,7 +15,7 @@ live undoable = survey.undoable_question(saved.table, saved.learner.answers)
 live heading = if @question is none {
   "That’s every question"
 } else {
-  "Question {@progress.answered + 1} of {@progress.total}"
+  "Question {(@progress.answered + 1).with_commas()} of {@progress.total.with_commas()}"
 }
 
 live spoken = if @question is some(question) {

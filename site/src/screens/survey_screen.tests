@@ -32,6 +32,15 @@ test "a line that isn't an answer is refused aloud" {
   expect text_of(tab, "h2") == "Question 1 of 35"
 }
 
+test "a half-typed line and its complaint don't carry over to the next question" {
+  tab = open_tab("/")
+  type_reply(tab, "seven")
+  tab.type("Or type your answer", "2")
+  tab.click("3 Not sure")
+  expect tab.value("Or type your answer") == ""
+  expect text_of(tab, "#reply-hint").starts_with("Type 1, 2 or 3")
+}
+
 test "a held key or a double click answers only once" {
   tab = open_tab("/")
   tab.key_down("1")

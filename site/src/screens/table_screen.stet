@@ -119,7 +119,9 @@ view Levels() {
     <p id="summary">"{summary()}."</p>
     <ol class="levels card">
       for at, level in saved.table.levels() key at {
-        <li><b>{level.map(with_symbol).join(", ")}</b><small>{describe(level[0].kind)}</small></li>
+        <li>
+          <b>"{level.map(with_symbol).join(", ")} "</b><small>{describe(level[0].kind)}</small>
+        </li>
       }
     </ol>
     <p class="hint">"Answers are kept when the table changes, and are judged by the new one."</p>
