@@ -34,5 +34,7 @@ pub fn is_answered(answers: [Answer], question: Question) -> Bool {
 // The side that was chosen last time, which is none if that was "not sure" or it's never been
 // asked.
 pub fn latest_choice(answers: [Answer], question: Question) -> Side? {
+  claim result == (choices_for(answers, question).last() else none)
+
   answers.last_where(answer => answer.is_to(question))?.chosen
 }

@@ -18,6 +18,15 @@ pub fn believed_order(answers: [Answer], pair: Pair) -> Order? {
 
   claim if result == some(:first_wins) { has_chosen(answers, pair.first, over: pair.second) }
   claim if result == some(:second_wins) { has_chosen(answers, pair.second, over: pair.first) }
+  claim if result == some(:left_to_right) { has_chosen_both_ways(answers, pair, :left) }
+  claim if result == some(:right_to_left) { has_chosen_both_ways(answers, pair, :right) }
+
+  // Nor is a belief withheld once its questions have been answered.
+  spec questions = pair.questions()
+  claim if not questions.is_empty()
+      and questions.all(it => latest_choice(answers, it) is not none) {
+    result is not none
+  }
 
   match (pair.forward(), pair.backward()) {
     (some(forward), some(backward)) =>
@@ -43,6 +52,12 @@ fn order_of_one(chosen: Side, first_is_on: Side) -> Order {
 spec fn has_chosen(answers: [Answer], winner: operators.Entry, over: operators.Entry) -> Bool {
   answers.has(Answer { left: winner.operator(), right: over.operator(), chosen: :left })
     or answers.has(Answer { left: over.operator(), right: winner.operator(), chosen: :right })
+}
+
+spec fn has_chosen_both_ways(answers: [Answer], pair: Pair, side: Side) -> Bool {
+  (a, b) = (pair.first.operator(), pair.second.operator())
+  answers.has(Answer { left: a, right: b, chosen: side })
+    and answers.has(Answer { left: b, right: a, chosen: side })
 }
 
 // Taking away every answer about other operators never changes a belief.

@@ -1,5 +1,5 @@
 // The drill goes back over the pairs that a learner had differently from the table, with feedback.
-import ./answer { Answer, choices_for, is_answered }
+import ./answer { Answer, choices_for, is_answered, latest_choice }
 import ./belief { describe, table_order }
 import ./operators { Table }
 import ./question { Pair, Question, pairs_in }
@@ -26,6 +26,13 @@ pub fn answers_needed(answers: [Answer], question: Question) -> Int {
 
 pub fn is_due(answers: [Answer], pair: Pair) -> Bool {
   pair.questions().any(question => answers_needed(answers, question) > 0)
+}
+
+// Nobody is left with a wrong answer that the drill won't bring up.
+pub proof fn no_miss_is_left_out(answers: [Answer], pair: Pair, question: Question) {
+  require pair.questions().has(question) and is_answered(answers, question)
+  require latest_choice(answers, question) != question.correct()
+  claim is_due(answers, pair)
 }
 
 pub fn due_pairs(table: Table, answers: [Answer]) -> List<Pair> {

@@ -58,6 +58,24 @@ fn Reach.depth(self, operator: Operator) -> Int {
 pub data Standing { before: List<Text>, level_with: List<Text>, after: List<Text> }
 
 pub fn standing_of(operator: Operator, links: [Link]) -> Standing {
+  claim every name in result.before {
+    any link in links {
+      link.from == operator and link.to.name == name and not link.is_level
+    }
+  }
+
+  claim every name in result.level_with {
+    any link in links {
+      link.from == operator and link.to.name == name and link.is_level
+    }
+  }
+
+  claim every name in result.after {
+    any link in links {
+      link.to == operator and link.from.name == name and not link.is_level
+    }
+  }
+
   outgoing = links.filter(link => link.from == operator)
   incoming = links.filter(link => link.to == operator)
   Standing {
