@@ -1,6 +1,6 @@
 // What a learner believes about a pair of operators.
 import ./answer { Answer, is_about, latest_choice }
-import ./question { Pair, Side, pairs_in }
+import ./question { Pair, Question, Side, pairs_in }
 import ./operators { Table }
 
 // Either one of a pair goes first wherever it stands, or the two are level and their places decide.
@@ -64,6 +64,19 @@ spec fn has_chosen_both_ways(answers: [Answer], pair: Pair, side: Side) -> Bool 
 pub proof fn rests_only_on_its_own_answers(answers: [Answer], pair: Pair) {
   claim believed_order(answers, pair)
     == believed_order(answers.filter(answer => is_about(answer, pair)), pair)
+
+  // A belief reads the latest choice for the pair's forward question,
+  if pair.forward() is some(question) { latest_choice_is_kept(answers, pair, question) }
+
+  // and for its backward one, and nothing else.
+  if pair.backward() is some(question) { latest_choice_is_kept(answers, pair, question) }
+}
+
+proof fn latest_choice_is_kept(answers: [Answer], pair: Pair, question: Question) {
+  require pair.forward() == question or pair.backward() == question
+
+  spec kept = answers.filter(answer => is_about(answer, pair))
+  claim latest_choice(answers, question) == latest_choice(kept, question)
 }
 
 // The order that someone who knew the table would show.

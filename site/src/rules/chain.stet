@@ -12,10 +12,6 @@ pub fn links_in(beliefs: [Belief]) -> List<Link> {
 
   var links = List<Link>()
   for belief in beliefs {
-    invariant every link in links {
-      any source in beliefs { says(source, link) }
-    }
-
     if belief.pair.is_repeat() { continue }
     (first, second) = (belief.pair.first.operator(), belief.pair.second.operator())
     is_level = belief.order is :left_to_right | :right_to_left
@@ -53,11 +49,7 @@ pub fn chains_from(links: [Link], start: Operator) -> Map<Operator, List<Link>> 
   var chains = Map<Operator, List<Link>>(), reached = [start].list(), at = 0
   chains[start] = []
   while at < reached.size {
-    invariant every end, chain in chains { is_made_of(chain, links) and leads(chain, start, end) }
-
     for link in links {
-      invariant every end, chain in chains { is_made_of(chain, links) and leads(chain, start, end) }
-
       if link.from != reached[at] or chains.has(link.to) { continue }
       chains[link.to] = chains[link.from] + [link]
       reached.push(link.to)
