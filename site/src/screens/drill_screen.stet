@@ -98,11 +98,11 @@ view Verdict(feedback: Feedback, on.next) {
       <p><strong>{feedback.verdict()}</strong></p>
       <p>{drill.explain(feedback.question)}</p>
     </div>
-    // The press that gave the answer mustn't skip its feedback too.
+    // An Enter that gave the answer, and is still held, mustn't skip its feedback too.
     <button
       class="primary"
       autofocus
-      on.click={if event.click_count < 2 { on.next() }}
+      on.click={on.next()}
       on.keydown.enter={if event.repeat { event.prevent_default() }}
     >
       "Next"

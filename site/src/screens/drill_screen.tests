@@ -67,3 +67,9 @@ test "a first answer can't be undone once the drill has given it away" {
   tab.press("u")
   expect heard(tab) == "There’s no answer to take back."
 }
+
+test "a double click on an answer doesn't skip its feedback" {
+  tab = open_drill()
+  tab.double_click("3 Not sure")
+  expect text_of(tab, ".verdict strong") == "y squared is first."
+}

@@ -56,6 +56,15 @@ test "a circular belief is told and drawn" {
     "“times” is level with “plus”",
     "“plus” goes before “negative”",
   ]
+  expect tab.texts(css(".standing > span")) == [
+    "Goes before: negative. Level with: times.",
+    "Goes before: times. Goes after: plus.",
+    "Level with: plus. Goes after: negative.",
+  ]
+
+  // The names run clockwise, as the arrows do.
+  [top, second, third] = tab.bounding_boxes(css(".ring span")) else panic("a ring of three")
+  expect third.x < top.x < second.x and top.y < second.y
   expect tab.texts(css(".ring span")) == ["negative", "times", "plus"]
   expect tab.count(css(".ring .arrow")) == 2
     and tab.count(css(".ring g:nth-of-type(2) .level")) == 1
@@ -69,4 +78,16 @@ test "nothing is said about two operators that weren't compared" {
     == ["Goes before: negative.", "Goes before: times. Goes after: plus.", "Goes after: negative."]
   expect text_of(tab, "#unplaced") == "Not placed yet: or."
   expect tab.count(css("#differences li")) == 1
+}
+
+test "circles past the second are folded away, and none is lost" {
+  tab = open_with("prefix: a, b, c, d\nleft: plus, minus")
+  var groupings: List<Text> = ["(x plus y) minus z", "(x minus y) plus z"]
+  for name in ["a", "b", "c", "d"] { groupings += ["({name} y) plus z", "{name} (y minus z)"] }
+  answer_survey(tab, groupings)
+  tab.click("Ranking")
+  expect tab.count(css("#circles > .circle")) == 2
+  tab.click("2 more circles")
+  expect tab.texts(css(".ring span")).filter(name => name.size == 1).sorted()
+    == ["a", "b", "c", "d"]
 }

@@ -61,3 +61,12 @@ test "the list can be copied as text" {
   expect (tab.copied() else "").lines()[2..4]
     == ["1. In the table, “squared” goes before “not”.", "Surprised 2 of 3 learners asked."]
 }
+
+test "only the ten most surprising pairs are listed, and the rest are in the table" {
+  tab = open_with("postfix: first\n" + List.filled_by(11, n => "prefix: op{n}").join("\n"))
+  for _ in 0..11 { tab.press("1") }
+  tab.click("Surprises")
+  expect tab.texts(css(".surprises h3"))
+    == List.filled_by(10, n => "In the table, “first” goes before “op{10 - n}”.")
+  expect tab.count(css("tbody tr")) == 11
+}

@@ -15,6 +15,31 @@ test "a question shows its expression and its two parts, in words" {
   expect tab.is_focused(css("h2", text: "That’s every question"))
 }
 
+test "the drawn brackets are on the parts that their numbers stand for" {
+  tab = open_with("prefix: negative\nleft: divided by")
+  expect asked(tab) == "negative y divided by z"
+  expect tab.texts(css(".figure .operator")) == ["negative", "divided by"]
+  (first, second) = (tab.bounding_box(css(".over")), tab.bounding_box(css(".under")))
+  (left, right) =
+    (tab.bounding_box(css(".figure .on-left")), tab.bounding_box(css(".figure .on-right")))
+  expect first.x <= left.x < second.x < right.x and first.x + first.width <= right.x + 1.0
+}
+
+test "each button records the part that it names" {
+  tab = open_with("prefix: not\npostfix: squared")
+  var recorded = List<Text>()
+  for label in ["1 not y", "2 y squared", "3 Not sure"] {
+    tab.click(label)
+    tab.click("Send my answers")
+    tab.click("Copy my answers")
+    recorded.push((tab.copied() else "").lines()[2])
+    tab.back()
+    tab.click("Undo last answer")
+  }
+
+  expect recorded == ["not y squared: not y", "not y squared: y squared", "not y squared: not sure"]
+}
+
 test "a key, a button and a typed line each answer one question, and the next is announced" {
   tab = open_tab("/")
   tab.press("1")
