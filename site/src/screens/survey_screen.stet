@@ -3,6 +3,7 @@ import ../parts/announcer { ReadAloudSwitch, announce }
 import ../parts/asking { Choices, ReplyField, prompt, reply_for_key }
 import ../parts/figure { Figure }
 import ../parts/screen { Screen }
+import ../rules/presets { Preset }
 import ../rules/question { Side }
 import ../rules/reply { Reply }
 import ../rules/survey
@@ -81,5 +82,12 @@ pub view SurveyScreen() {
         if @question is none { "Show my ranking" } else { "Show my ranking so far" }
       </a>
     </div>
+    if saved.table_source == Preset.sprout.text {
+      <p class="hint">
+        "Sprout is a made-up language. If you’re designing a real one, "
+        <a href="?screen=table">"enter your own table"</a>
+        "."
+      </p>
+    }
   </Screen>
 }

@@ -106,3 +106,8 @@ test "two tabs take turns at one survey" {
   first.press("1")
   expect text_of(second, "h2") == "Question 4 of 35" and asked(first) == asked(second)
 }
+
+test "the first screen points designers to the table, until they've entered their own" {
+  expect open_tab("/").is_visible("enter your own table")
+  expect not open_with("left: plus").is_visible("enter your own table")
+}
