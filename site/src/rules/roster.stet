@@ -17,6 +17,9 @@ pub type Roster { pub readonly learners: List<Learner>, current_index: Int }
 pub Roster is Json
 
 pub fn Roster.new(first_id: Int) -> Roster {
+  claim result.learners.size == 1
+  claim result.current().id == first_id and result.current().answers.is_empty()
+
   Roster { learners: [Learner { id: first_id, name: "Learner 1" }], current_index: 0 }
 }
 
@@ -25,9 +28,18 @@ pub fn Roster.current(self) -> read Learner { @learners[@current_index] }
 // Changes name their learner by id, since another tab may have switched to someone else.
 fn Roster.index_of(self, id: Int) -> Int? { @learners.find_where(learner => learner.id == id) }
 
+// Whether the same learners are there, and none has changed but the one with this id.
+spec fn changes_only(id: Int, before: Roster, after: Roster) -> Bool {
+  after.current_index == before.current_index
+    and after.learners.size == before.learners.size
+    and every at, learner in before.learners {
+      if learner.id == id { after.learners[at].id == id } else { after.learners[at] == learner }
+    }
+}
+
 pub fn Roster.record(edit self, id: Int, answer: Answer) {
   // An answer goes to the learner who gave it, and to nobody else.
-  claim @learners.size == old @learners.size
+  claim changes_only(id, old self, self)
   claim every at, learner in old @learners {
     @learners[at].answers
       == if learner.id == id { learner.answers + [answer] } else { learner.answers }
@@ -38,17 +50,29 @@ pub fn Roster.record(edit self, id: Int, answer: Answer) {
 }
 
 pub fn Roster.take_back_answer(edit self, id: Int) {
+  // It takes this learner's newest answer, and nothing from anybody else.
+  claim changes_only(id, old self, self)
+  claim every at, learner in old @learners {
+    if learner.id == id {
+      @learners[at].answers == learner.answers[..max(0, learner.answers.size - 1)]
+    }
+  }
+
   at = @index_of(id) else return
   _ = @learners[at].answers.pop()
 }
 
 pub fn Roster.select(edit self, id: Int) {
   claim @learners == old @learners
+  claim @current().id == if @learners.any(it => it.id == id) { id } else { old @current().id }
 
   @current_index = @index_of(id) else return
 }
 
 pub fn Roster.rename(edit self, id: Int, name: Str) {
+  claim changes_only(id, old self, self)
+  claim every at, learner in old @learners { @learners[at].answers == learner.answers }
+
   at = @index_of(id) else return
   free = free_name(name, taken: @learners.filter(other => other.id != id))
   @learners[at].name = free
@@ -58,6 +82,12 @@ pub fn Roster.rename(edit self, id: Int, name: Str) {
 pub fn Roster.add(edit self, learner: Learner) {
   claim (old @learners).is_prefix_of(@learners) and @learners.any(it => it.id == learner.id)
   claim @current() == old @current()
+  claim if (old @learners).any(it => it.id == learner.id) {
+    @learners == old @learners
+  } else {
+    @learners.size == old @learners.size + 1
+      and @learners[@learners.size - 1].answers == learner.answers
+  }
 
   if @index_of(learner.id) is not none { return }
   name = free_name(learner.name, taken: @learners)
@@ -78,6 +108,20 @@ pub fn Roster.merge(edit self, sent: Learner) -> Merge {
     }
   }
 
+  // The longer copy is kept whole. Of two that are as long, it's the one that was sent.
+  spec known = (old @learners).first_where(it => it.id == sent.id)
+  spec kept = if known is some(it) and it.answers.size > sent.answers.size {
+    it.answers
+  } else {
+    sent.answers
+  }
+
+  claim @learners.any(it => it.id == sent.id and it.answers == kept)
+  claim @learners.size == old @learners.size + if known is none { 1 } else { 0 }
+  claim @current().id == old @current().id
+  claim (result == :added) == (known is none)
+  claim (result == :unchanged) == (@learners == old @learners)
+
   at = @index_of(sent.id) else {
     @add(sent)
     return :added
@@ -96,6 +140,7 @@ pub fn Roster.remove(edit self, id: Int, spare_id: Int) {
   claim every learner in old @learners { learner.id == id or @learners.has(learner) }
   claim if spare_id != id { not @learners.any(learner => learner.id == id) }
   claim if old @current().id != id { @current() == old @current() }
+  claim every learner in @learners { (old @learners).has(learner) or learner.answers.is_empty() }
 
   at = @index_of(id) else return
   if @learners.size == 1 {

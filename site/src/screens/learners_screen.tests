@@ -48,3 +48,19 @@ test "deleting a learner asks first, and deleting the only one starts afresh" {
   expect tab.texts(css(".roster b")) == ["Learner 1"]
   expect text_of(tab, ".roster small") == "0 of 35 questions answered"
 }
+
+test "undo takes back the answer of the learner who's answering, and nobody else's" {
+  tab = open_tab("/")
+  tab.press("1")
+  add_learner(tab, "Ada")
+  for key in ["1", "2", "3"] { tab.press(key) }
+  add_learner(tab, "Ben")
+  for key in ["1", "2"] { tab.press(key) }
+  tab.click("Learners")
+  tab.click("Switch to Ada")
+  tab.click("Questions")
+  for _ in 0..4 { tab.press("u") }
+  expect heard(tab) == "There’s no answer to take back."
+  tab.click("Learners")
+  expect tab.texts(css(".roster small")) == [1, 0, 2].map(n => "{n} of 35 questions answered")
+}
