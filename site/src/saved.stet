@@ -37,7 +37,8 @@ pub fn record(question: Question, chosen: Side?) {
   @roster_slot.change(roster => roster.record(id, Answer.to(question, chosen)))
 }
 
-pub fn take_back_answer() {
+// Returns false if there's none that can be taken back.
+pub fn take_back_answer() -> Bool {
   id = @learner.id
   @roster_slot.change(roster => roster.take_back_answer(id))
 }

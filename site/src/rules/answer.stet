@@ -38,3 +38,13 @@ pub fn latest_choice(answers: [Answer], question: Question) -> Side? {
 
   answers.last_where(answer => answer.is_to(question))?.chosen
 }
+
+// Whether the newest answer is the only one to its question.
+pub fn ends_with_a_first_answer(answers: [Answer]) -> Bool {
+  claim result == (answers.last() is some(last) and every at in 0..answers.size - 1 {
+    answers[at].left != last.left or answers[at].right != last.right
+  })
+
+  last = answers.last() else return false
+  not answers[..answers.size - 1].any(it => it.left == last.left and it.right == last.right)
+}

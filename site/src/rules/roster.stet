@@ -1,7 +1,7 @@
 // The learners whose answers this browser holds, and which of them is answering.
 import json { Json }
 import unicode
-import ./answer { Answer }
+import ./answer { Answer, ends_with_a_first_answer }
 
 // The id is random. It tells apart learners who share a name, and shuffles their questions.
 pub data Learner { key id: Int, name: Text, answers: List<Answer> = [] }
@@ -49,17 +49,27 @@ pub fn Roster.record(edit self, id: Int, answer: Answer) {
   @learners[at].answers.push(answer)
 }
 
-pub fn Roster.take_back_answer(edit self, id: Int) {
+// Only a first answer to its question can be taken back, since any other is from the drill. That's
+// decided here, on the newest answers, as another tab may have drilled since this one last looked.
+pub fn Roster.take_back_answer(edit self, id: Int) -> Bool {
+  claim result == any learner in old @learners {
+    learner.id == id and ends_with_a_first_answer(learner.answers)
+  }
+
   // It takes this learner's newest answer, and nothing from anybody else.
   claim changes_only(id, old self, self)
   claim every at, learner in old @learners {
-    if learner.id == id {
-      @learners[at].answers == learner.answers[..max(0, learner.answers.size - 1)]
+    @learners[at].answers == if result and learner.id == id {
+      learner.answers[..learner.answers.size - 1]
+    } else {
+      learner.answers
     }
   }
 
-  at = @index_of(id) else return
+  at = @index_of(id) else return false
+  if not ends_with_a_first_answer(@learners[at].answers) { return false }
   _ = @learners[at].answers.pop()
+  true
 }
 
 pub fn Roster.select(edit self, id: Int) {

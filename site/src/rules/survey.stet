@@ -1,7 +1,7 @@
 // The survey asks each question once and gives no feedback, so that it finds what a learner
 // expects and not what the page has taught them.
 import random
-import ./answer { Answer, is_answered }
+import ./answer { Answer, ends_with_a_first_answer, is_answered }
 import ./belief { beliefs_in, table_order }
 import ./chain { links_in }
 import ./operators { Table }
@@ -70,7 +70,7 @@ pub fn progress(table: Table, answers: [Answer]) -> Progress {
 // The question whose answer may be taken back as a slip. An answer that was given in the drill
 // can't be, and nor can any before it, since the learner has been told the table's by then.
 pub fn undoable_question(table: Table, answers: [Answer]) -> Question? {
+  if not ends_with_a_first_answer(answers) { return none }
   last = try answers.last()
-  question = try questions_in(table).first_where(question => last.is_to(question))
-  if is_answered(answers[..answers.size - 1], question) { none } else { question }
+  questions_in(table).first_where(question => last.is_to(question))
 }

@@ -73,3 +73,20 @@ test "a double click on an answer doesn't skip its feedback" {
   tab.double_click("3 Not sure")
   expect text_of(tab, ".verdict strong") == "y squared is first."
 }
+
+test "a tab that hasn't heard of an answer in the drill can't take it back" {
+  drilling = open_tab("/", browser: "elsewhere")
+  drilling.press("3")
+  before = drilling.stored(:local, "learners")
+  drilling.click("Drill")
+  drilling.press("1")
+  after = drilling.stored(:local, "learners")
+
+  // A tab that's frozen misses what the others save.
+  frozen = open_tab("/")
+  frozen.store(:local, "learners", before)
+  frozen.store(:local, "learners", after, is_heard: false)
+  frozen.press("u")
+  expect frozen.stored(:local, "learners") == after
+  expect heard(frozen) == "There’s no answer to take back."
+}

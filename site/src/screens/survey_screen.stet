@@ -41,9 +41,8 @@ fn choose(side: Side?) {
 }
 
 fn undo() {
-  if @undoable is none { return announce("There’s no answer to take back.") }
-  saved.take_back_answer()
-  announce("Taken back. {@spoken}")
+  is_taken_back = @undoable is not none and saved.take_back_answer()
+  announce(if is_taken_back { "Taken back. {@spoken}" } else { "There’s no answer to take back." })
 }
 
 pub view SurveyScreen() {
