@@ -9,12 +9,16 @@ pub type Side = left | right
 pub Side is Json
 
 pub fn Side.other(self) -> Side {
+  claim result != self
+
   if self == :left { :right } else { :left }
 }
 
 pub data Question { left: Entry, right: Entry } where can_meet(left, right)
 
 fn can_meet(left: Entry, right: Entry) -> Bool {
+  claim result == (left.kind != :postfix and right.kind != :prefix)
+
   left.operator().takes_right_value() and right.operator().takes_left_value()
 }
 
@@ -62,18 +66,86 @@ fn question_of(left: Entry, right: Entry) -> Question? {
 }
 
 pub fn Pair.questions(self) -> List<Question> {
+  // It has each way round that the two can stand, once.
+  claim every question: Question { result.has(question) == asks_about(question, self) }
+  claim result.size <= 2 and if result.size == 2 { result[0] != result[1] }
+
   var questions = List<Question>()
   if @forward() is some(question) { questions.push(question) }
   if @backward() is some(question) and not @is_repeat() { questions.push(question) }
   questions
 }
 
+pub spec fn asks_about(question: Question, pair: Pair) -> Bool {
+  (question.left == pair.first and question.right == pair.second)
+    or (question.left == pair.second and question.right == pair.first)
+}
+
+pub spec fn is_from(question: Question, table: Table) -> Bool {
+  table.entries.has(question.left) and table.entries.has(question.right)
+}
+
+pub spec fn has_no_pair_twice(pairs: [Pair]) -> Bool {
+  every later in 0..pairs.size {
+    every earlier in 0..later {
+      pairs[earlier] != pairs[later]
+        and (pairs[earlier].first != pairs[later].second
+          or pairs[earlier].second != pairs[later].first)
+    }
+  }
+}
+
+spec fn is_listed_if_asked(first: Entry, second: Entry, pairs: [Pair]) -> Bool {
+  if can_meet(first, second) or can_meet(second, first) {
+    pairs.has(Pair { first, second })
+  } else {
+    true
+  }
+}
+
 // Every pair that has a question. Two prefix operators never want the same value, and nor do two
 // postfix ones.
 pub fn pairs_in(table: Table) -> List<Pair> {
+  // No two operators that can want the same value are left out,
+  claim every question: Question {
+    if is_from(question, table) {
+      any pair in result { asks_about(question, pair) }
+    }
+  }
+
+  // no others are listed,
+  claim every pair in result {
+    table.entries.has(pair.first) and table.entries.has(pair.second)
+  }
+
+  claim every pair in result { not pair.questions().is_empty() }
+
+  // and none are listed twice, either way round.
+  claim has_no_pair_twice(result)
+
   var pairs = List<Pair>()
   for at, first in table.entries {
-    for second in table.entries[at..] {
+    invariant has_no_pair_twice(pairs)
+    invariant every pair in pairs { table.entries[..at].has(pair.first) }
+    invariant every row in 0..at {
+      every column in row..table.entries.size {
+        is_listed_if_asked(table.entries[row], table.entries[column], pairs)
+      }
+    }
+
+    spec earlier_rows = pairs
+    for offset, second in table.entries[at..] {
+      invariant has_no_pair_twice(pairs)
+      invariant every pair in earlier_rows { pairs.has(pair) }
+      invariant every pair in pairs {
+        table.entries[..at].has(pair.first)
+          or (pair.first == first and table.entries[at..at + offset].has(pair.second))
+      }
+
+      invariant every column in at..at + offset {
+        is_listed_if_asked(first, table.entries[column], pairs)
+      }
+
       pair = Pair { first, second }
       if not pair.questions().is_empty() { pairs.push(pair) }
     }
@@ -83,5 +155,18 @@ pub fn pairs_in(table: Table) -> List<Pair> {
 }
 
 pub fn questions_in(table: Table) -> List<Question> {
-  pairs_in(table).flat_map(it => it.questions())
+  claim every question: Question { result.has(question) == is_from(question, table) }
+  claim result.all_distinct(question => question)
+
+  pairs = pairs_in(table)
+  questions = pairs.flat_map(it => it.questions())
+  proof share_no_question(pairs)
+  questions
+}
+
+proof fn share_no_question(pairs: [Pair]) {
+  require has_no_pair_twice(pairs)
+  claim pairs.flat_map(it => it.questions()).all_distinct(question => question)
+
+  if not pairs.is_empty() { share_no_question(pairs[..pairs.size - 1]) }
 }

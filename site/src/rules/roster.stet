@@ -59,11 +59,12 @@ pub fn Roster.take_back_answer(edit self, id: Int) -> Bool {
   // It takes this learner's newest answer, and nothing from anybody else.
   claim changes_only(id, old self, self)
   claim every at, learner in old @learners {
-    @learners[at].answers == if result and learner.id == id {
-      learner.answers[..learner.answers.size - 1]
-    } else {
-      learner.answers
-    }
+    @learners[at].answers
+      == if result and learner.id == id {
+        learner.answers[..learner.answers.size - 1]
+      } else {
+        learner.answers
+      }
   }
 
   at = @index_of(id) else return false
