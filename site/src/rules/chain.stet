@@ -1,13 +1,22 @@
 // Beliefs as links from one operator to another, and the chains and circles that they form.
-import ./belief { Belief }
-import ./operators { Operator }
+import ./answer { Answer }
+import ./belief { Belief, beliefs_in, believed_order }
+import ./operators { Operator, Table }
+import ./question { Pair, is_named, names_tell_pairs_apart, pairs_in }
 
 // `from` goes before `to`, or if `is_level`, they're level, and there's a link back too.
 pub data Link { from: Operator, to: Operator, is_level: Bool }
 
 pub fn links_in(beliefs: [Belief]) -> List<Link> {
   claim every link in result {
-    any belief in beliefs { says(belief, link) }
+    any belief in beliefs { says(belief, link) and not belief.pair.is_repeat() }
+  }
+
+  // Only a belief about a run of one operator, which ranks nothing, has no link.
+  claim every belief in beliefs {
+    every link: Link {
+      if says(belief, link) and not belief.pair.is_repeat() { result.has(link) }
+    }
   }
 
   var links = List<Link>()
@@ -22,7 +31,7 @@ pub fn links_in(beliefs: [Belief]) -> List<Link> {
   links
 }
 
-spec fn says(belief: Belief, link: Link) -> Bool {
+pub spec fn says(belief: Belief, link: Link) -> Bool {
   is_forward =
     link.from == belief.pair.first.operator() and link.to == belief.pair.second.operator()
   is_backward =
@@ -32,6 +41,24 @@ spec fn says(belief: Belief, link: Link) -> Bool {
     :second_wins => is_backward and not link.is_level
     else => (is_forward or is_backward) and link.is_level
   }
+}
+
+// Two operators are linked just as the belief about those two says, and not at all without one.
+pub proof fn links_are_what_is_believed(answers: [Answer], table: Table, pair: Pair, link: Link) {
+  require pairs_in(table).has(pair) and not pair.is_repeat()
+  require is_named(pair, link.from.name, link.to.name)
+
+  spec beliefs = beliefs_in(answers, table)
+  claim links_in(beliefs).has(link)
+    == (believed_order(answers, pair) is some(order) and says(Belief { pair, order }, link))
+
+  prove every belief in beliefs {
+    if says(belief, link) { belief.pair == pair }
+  } by {
+    names_tell_pairs_apart(table, pair, belief.pair)
+  }
+
+  if believed_order(answers, pair) is some(order) { prove beliefs.has(Belief { pair, order }) }
 }
 
 // Whether each link of `chain` begins where the one before it ended, from `start` to `end`.

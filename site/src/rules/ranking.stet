@@ -1,6 +1,9 @@
 // A learner's own ranking of the operators, assembled from their beliefs.
-import ./chain { Link }
-import ./operators { Operator }
+import ./answer { Answer }
+import ./belief { Belief, beliefs_in, believed_order, is_level }
+import ./chain { Link, links_are_what_is_believed, links_in, says }
+import ./operators { Operator, Table }
+import ./question { Pair, is_named, pairs_in }
 
 // Operators that share a place, because they're believed to be level or are caught in a circle.
 pub data Tier { operators: List<Operator>, is_circular: Bool }
@@ -76,6 +79,21 @@ pub fn standing_of(operator: Operator, links: [Link]) -> Standing {
     }
   }
 
+  // No link to or from the operator goes unsaid.
+  claim every link in links {
+    if link.from == operator {
+      if link.is_level {
+        result.level_with.has(link.to.name)
+      } else {
+        result.before.has(link.to.name)
+      }
+    }
+  }
+
+  claim every link in links {
+    if link.to == operator and not link.is_level { result.after.has(link.from.name) }
+  }
+
   outgoing = links.filter(link => link.from == operator)
   incoming = links.filter(link => link.to == operator)
   Standing {
@@ -83,6 +101,38 @@ pub fn standing_of(operator: Operator, links: [Link]) -> Standing {
     level_with: outgoing.filter(link => link.is_level).map(link => link.to.name).sorted(),
     after: incoming.filter(link => not link.is_level).map(link => link.from.name).sorted(),
   }
+}
+
+// From the answers to the standings: each of two operators lists the other as the learner believes,
+// and in no other way. So with no belief about the two, neither lists the other.
+pub proof fn standings_say_just_what_is_believed(answers: [Answer], table: Table, pair: Pair) {
+  require pairs_in(table).has(pair) and not pair.is_repeat()
+
+  spec order = believed_order(answers, pair)
+  spec links = links_in(beliefs_in(answers, table))
+  spec first = standing_of(pair.first.operator(), links)
+  spec second = standing_of(pair.second.operator(), links)
+  spec are_level = order is some(it) and is_level(it)
+  claim first.before.has(pair.second.name) == (order == some(:first_wins))
+  claim second.after.has(pair.first.name) == (order == some(:first_wins))
+  claim first.after.has(pair.second.name) == (order == some(:second_wins))
+  claim second.before.has(pair.first.name) == (order == some(:second_wins))
+  claim first.level_with.has(pair.second.name) == are_level
+  claim second.level_with.has(pair.first.name) == are_level
+
+  prove every link: Link {
+    if is_named(pair, link.from.name, link.to.name) {
+      links.has(link) == (order is some(it) and says(Belief { pair, order: it }, link))
+    }
+  } by {
+    links_are_what_is_believed(answers, table, pair, link)
+  }
+
+  spec (a, b) = (pair.first.operator(), pair.second.operator())
+  prove links.has(Link { from: a, to: b, is_level: false }) == (order == some(:first_wins))
+  prove links.has(Link { from: b, to: a, is_level: false }) == (order == some(:second_wins))
+  prove links.has(Link { from: a, to: b, is_level: true }) == are_level
+  prove links.has(Link { from: b, to: a, is_level: true }) == are_level
 }
 
 // Names are joined only by commas, since "and" may be one of them.

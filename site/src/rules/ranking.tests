@@ -54,9 +54,10 @@ test "a circle shares one tier, and is told link by link" {
   ]
 }
 
-test "a circle can run through operators that are believed to be level" {
-  links =
-    links_from(["(x plus y) minus z", "(x minus y) plus z", "(not y) plus z", "not (y minus z)"])
+test "a circle can run through operators that are believed to be level, in either direction" {
+  level: List<Text> =
+    each(["(x plus y) minus z", "(x minus y) plus z"], ["x plus (y minus z)", "x minus (y plus z)"])
+  links = links_from(level + ["(not y) plus z", "not (y minus z)"])
   expect circles_in(links).map(circle => circle.links.map(link => link.spoken()))
     == [["“not” goes before “plus”", "“plus” is level with “minus”", "“minus” goes before “not”"]]
 }

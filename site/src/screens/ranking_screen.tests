@@ -91,3 +91,14 @@ test "circles past the second are folded away, and none is lost" {
   expect tab.texts(css(".ring span")).filter(name => name.size == 1).sorted()
     == ["a", "b", "c", "d"]
 }
+
+test "operators that are believed to be level, right to left, share a place" {
+  tab = open_with(arithmetic)
+  answer_survey(tab, ["x plus (y times z)", "x times (y plus z)"])
+  tab.click("Ranking")
+  expect tab.count(css(".tiers > li")) == 1 and tab.count(css(".circular")) == 0
+  expect tab.texts(css(".standing b")) == ["plus", "times"]
+  expect tab.texts(css(".standing > span")) == ["Level with: times.", "Level with: plus."]
+  expect text_of(tab, "#differences li p")
+    == "You: “times” is level with “plus”, right to left. | Table: “times” goes before “plus”."
+}
