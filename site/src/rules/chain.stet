@@ -71,6 +71,8 @@ spec fn leads(chain: [Link], start: Operator, end: Operator) -> Bool {
 
 // Whether some chain of these links, which may be empty, leads from `start` to `end`.
 pub spec fn has_chain(links: [Link], start: Operator, end: Operator) -> Bool {
+  opaque
+
   any chain: List<Link> { is_made_of(chain, links) and leads(chain, start, end) }
 }
 

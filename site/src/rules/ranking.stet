@@ -1,9 +1,11 @@
 // A learner's own ranking of the operators, assembled from their beliefs.
 import ./answer { Answer }
 import ./belief { Belief, beliefs_in, believed_order, is_level }
-import ./chain { Link, links_are_what_is_believed, links_in, says }
+import ./chain { Link, has_chain, links_are_what_is_believed, links_in, says, stays_inside }
 import ./operators { Operator, Table }
 import ./question { Pair, is_named, pairs_in }
+
+part proofs/ranking
 
 // Operators that share a place, because they're believed to be level or are caught in a circle.
 pub data Tier { operators: List<Operator>, is_circular: Bool }
@@ -12,23 +14,104 @@ pub data Tier { operators: List<Operator>, is_circular: Bool }
 pub data Ranking { tiers: List<Tier>, unplaced: List<Operator> }
 
 pub fn rank(operators: [Operator], links: [Link]) -> Ranking {
+  // An operator has a place just if it's in a link, and is otherwise listed as having none.
+  claim every operator in operators {
+    if is_linked(operator, links) {
+      has_place(operator, result.tiers)
+    } else {
+      result.unplaced.has(operator)
+    }
+  }
+
+  claim every operator in result.unplaced { not is_linked(operator, links) }
+
+  // A tier has just the operators that chains join both ways, and no chain leads to an earlier
+  // tier.
+  claim every tier in result.tiers { is_whole(tier, operators, links) }
+  claim never_lead_back(result.tiers, links)
+  claim every tier in result.tiers {
+    tier.is_circular == any link in links {
+      not link.is_level and tier.operators.has(link.from) and tier.operators.has(link.to)
+    }
+  }
+
   reach = Reach(operators, links)
+  prove chains_join(operators, links)
   var tiers = List<Tier>(), unplaced = List<Operator>()
 
   // Where the beliefs leave the order open, it goes by name, so that it borrows nothing from the
   // table.
   by_name = operators.sorted_by(operator => operator.name)
-  for operator in by_name.sorted_by(it => reach.depth(it)) {
+  by_depth = by_name.sorted_by(it => reach.depth(it))
+  for at, operator in by_depth {
+    invariant every done in by_depth[..at] {
+      if is_linked(done, links) { has_place(done, tiers) } else { unplaced.has(done) }
+    }
+
+    invariant every other in unplaced { not is_linked(other, links) }
+    invariant every tier in tiers { is_whole(tier, operators, links) }
+    invariant never_lead_back(tiers, links)
+    invariant every tier in tiers { tier.is_circular == has_inner_order(tier.operators, links) }
+    invariant every waiting in by_depth[at..] { is_not_above(waiting, tiers, links) }
+
     if not links.any(link => link.from == operator or link.to == operator) {
       unplaced.push(operator)
     } else if not tiers.any(tier => tier.operators.has(operator)) {
       var members = by_name.filter(it => reach.leads(operator, it) and reach.leads(it, operator))
+      prove every other in operators {
+        members.has(other) == (reach.ends[operator].has(other) and reach.ends[other].has(operator))
+      }
+
+      prove every other in operators { members.has(other) == are_joined(operator, other, links) }
       members.sort_by(member => losses_less_wins(member, links))
-      tiers.push(Tier { operators: members, is_circular: has_inner_order(members, links) })
+      prove every other: Operator {
+        members.has(other) == (operators.has(other) and are_joined(operator, other, links))
+      }
+
+      prove every waiting in by_depth[at..] { reach.depth(operator) <= reach.depth(waiting) }
+      prove every waiting in by_depth[at..] {
+        if has_chain(links, waiting, operator) { has_chain(links, operator, waiting) }
+      } by {
+        is_deeper(reach, waiting, operator)
+      }
+
+      tier = Tier { operators: members, is_circular: has_inner_order(members, links) }
+      proof can_come_next(tier, operator, tiers, by_depth[at..], operators, links)
+      tiers.push(tier)
     }
   }
 
   Ranking { tiers, unplaced }
+}
+
+spec fn is_linked(operator: Operator, links: [Link]) -> Bool {
+  any link in links { link.from == operator or link.to == operator }
+}
+
+spec fn has_place(operator: Operator, tiers: [Tier]) -> Bool {
+  any tier in tiers { tier.operators.has(operator) }
+}
+
+spec fn is_whole(tier: Tier, operators: [Operator], links: [Link]) -> Bool {
+  not tier.operators.is_empty() and every member in tier.operators {
+    operators.has(member) and every other in operators {
+      tier.operators.has(other) == are_joined(member, other, links)
+    }
+  }
+}
+
+spec fn never_lead_back(tiers: [Tier], links: [Link]) -> Bool {
+  every later in 0..tiers.size {
+    every earlier in 0..later {
+      every from in tiers[later].operators {
+        every to in tiers[earlier].operators { not has_chain(links, from, to) }
+      }
+    }
+  }
+}
+
+spec fn are_joined(a: Operator, b: Operator, links: [Link]) -> Bool {
+  has_chain(links, a, b) and has_chain(links, b, a)
 }
 
 // A circle has no true order, but this puts the operators that mostly go first near its top.
@@ -43,11 +126,55 @@ fn has_inner_order(members: [Operator], links: [Link]) -> Bool {
 // Where chains of links lead from each operator. This is inference, so it's only used to arrange
 // operators and to choose questions, and is never reported as a belief.
 pub type Reach { ends: Map<Operator, Set<Operator>> }
+  // An operator reaches itself, and all that's reached by those that it reaches.
+  claim every start, ends in @ends { ends.has(start) }
+  claim every _, ends in @ends {
+    every middle, further in @ends {
+      if ends.has(middle) {
+        every end in further { ends.has(end) }
+      }
+    }
+  }
 
 pub fn Reach.new(operators: [Operator], links: [Link]) -> Reach {
-  Reach {
-    ends: Map.of(operators, start => (start, Set.of(chain.chains_from(links, start).keys()))),
+  claim every start in operators {
+    result.ends.has(start)
+      and every end: Operator { result.ends[start].has(end) == has_chain(links, start, end) }
   }
+
+  var ends = Map<Operator, Set<Operator>>()
+  for at, start in operators {
+    invariant every done in operators[..at] { ends.has(done) }
+    invariant every from, found in ends { are_ends_from(from, found, links) }
+
+    ends[start] = ends_from(start, links)
+  }
+
+  prove every _, found in ends {
+    every middle, further in ends {
+      every end in further {
+        if found.has(middle) { found.has(end) }
+      }
+    }
+  } by {
+    stays_inside(links, found.keys(), middle, end)
+  }
+
+  Reach { ends }
+}
+
+spec fn are_ends_from(start: Operator, ends: Set<Operator>, links: [Link]) -> Bool {
+  ends.has(start)
+    and (every end: Operator { ends.has(end) == has_chain(links, start, end) })
+    and every link in links {
+      if ends.has(link.from) { ends.has(link.to) }
+    }
+}
+
+fn ends_from(start: Operator, links: [Link]) -> Set<Operator> {
+  claim are_ends_from(start, result, links)
+
+  Set.of(chain.chains_from(links, start).keys())
 }
 
 pub fn Reach.leads(self, from: Operator, to: Operator) -> Bool { @ends[from].has(to) }
