@@ -1,15 +1,28 @@
 // Which pairs surprise learners. Only a first answer to a question counts, since later ones come
 // after the drill has given the table away.
-import ./answer { Answer, is_about, is_answered }
+import ./answer { Answer, choices_for, is_about, is_answered }
 import ./belief { describe, table_order }
 import ./drill
 import ./operators { Table }
-import ./question { Pair, Question, pairs_in }
+import ./question { Pair, Question, Side, pairs_in }
 import ./roster { Learner }
 
 pub type Reaction = not_asked | agreed | unsure | surprised
 
+spec fn first_chose(answers: [Answer], question: Question, chosen: Side?) -> Bool {
+  choices_for(answers, question).first() == some(chosen)
+}
+
+spec fn first_missed(answers: [Answer], question: Question) -> Bool {
+  first_chose(answers, question, question.correct().other())
+}
+
 fn first_reaction(answers: [Answer], question: Question) -> Reaction {
+  claim (result == :not_asked) == not is_answered(answers, question)
+  claim (result == :agreed) == first_chose(answers, question, question.correct())
+  claim (result == :unsure) == first_chose(answers, question, none)
+  claim (result == :surprised) == first_missed(answers, question)
+
   first = answers.first_where(answer => answer.is_to(question)) else return :not_asked
   chosen = first.chosen else return :unsure
   if chosen == question.correct() { :agreed } else { :surprised }
@@ -37,6 +50,13 @@ pub fn reaction_to(answers: [Answer], pair: Pair) -> Reaction {
     }
   }
 
+  // A miss either way round is a surprise, and it takes every first answer to agree.
+  spec asked = pair.questions().filter(it => is_answered(answers, it))
+  claim (result == :not_asked) == asked.is_empty()
+  claim (result == :surprised) == pair.questions().any(it => first_missed(answers, it))
+  claim (result == :agreed)
+    == (not asked.is_empty() and asked.all(it => first_chose(answers, it, it.correct())))
+
   for reaction in [Reaction.surprised, Reaction.unsure, Reaction.agreed] {
     if pair.questions().any(it => first_reaction(answers, it) == reaction) { return reaction }
   }
@@ -57,18 +77,55 @@ pub data Finding {
   misreadings: List<Misreading>,
 }
 
+spec fn count_reacting(learners: [Learner], pair: Pair, reaction: Reaction) -> Int {
+  learners.count(learner => reaction_to(learner.answers, pair) == reaction)
+}
+
+// Whether each learner is counted once, under their own reaction.
+spec fn counts_each_learner(finding: Finding, learners: [Learner]) -> Bool {
+  pair = finding.pair
+  finding.asked == learners.size - count_reacting(learners, pair, :not_asked)
+    and finding.surprised == count_reacting(learners, pair, :surprised)
+    and finding.unsure == count_reacting(learners, pair, :unsure)
+    and finding.agreed() == count_reacting(learners, pair, :agreed)
+    and finding.settled == learners.count(learner => has_settled(learner, pair))
+}
+
+spec fn has_settled(learner: Learner, pair: Pair) -> Bool {
+  reaction_to(learner.answers, pair) == :surprised and not drill.is_due(learner.answers, pair)
+}
+
+// Whether it lists just those of its pair's questions that someone first missed, with how many did.
+spec fn lists_each_misreading(finding: Finding, learners: [Learner]) -> Bool {
+  (every misreading in finding.misreadings {
+    finding.pair.questions().has(misreading.question)
+      and misreading.count == count_missing(learners, misreading.question)
+      and misreading.count > 0
+  })
+    and every question in finding.pair.questions() {
+      count_missing(learners, question) == 0
+        or finding.misreadings.any(it => it.question == question)
+    }
+}
+
+spec fn count_missing(learners: [Learner], question: Question) -> Int {
+  learners.count(learner => first_missed(learner.answers, question))
+}
+
 fn finding_for(pair: Pair, learners: [Learner]) -> Finding {
+  claim result.pair == pair
+  claim counts_each_learner(result, learners)
+  claim lists_each_misreading(result, learners)
+
   reactions = learners.map(learner => reaction_to(learner.answers, pair))
   var settled = 0
   for at, learner in learners {
+    invariant settled == learners[..at].count(it => has_settled(it, pair))
+
     if reactions[at] == :surprised and not drill.is_due(learner.answers, pair) { settled += 1 }
   }
 
-  misreadings = pair.questions().map(question => Misreading {
-    question,
-    count: learners.count(learner => first_reaction(learner.answers, question) == :surprised),
-  })
-
+  misreadings = pair.questions().map(question => misreading_of(question, learners))
   Finding {
     pair,
     asked: reactions.count(reaction => reaction != :not_asked),
@@ -79,14 +136,33 @@ fn finding_for(pair: Pair, learners: [Learner]) -> Finding {
   }
 }
 
+fn misreading_of(question: Question, learners: [Learner]) -> Misreading {
+  claim result.question == question and result.count == count_missing(learners, question)
+
+  count = learners.count(learner => first_reaction(learner.answers, question) == :surprised)
+  Misreading { question, count }
+}
+
 // Every pair, from the one that surprised the most learners. A tie goes to the pair that fewer
 // agreed with, and then to the one whose operators are further apart in the table.
 pub fn findings(table: Table, learners: [Learner]) -> List<Finding> {
-  claim every at in 1..result.size { result[at - 1].surprised >= result[at].surprised }
+  claim is_permutation(result.map(finding => finding.pair), pairs_in(table))
+  claim every finding in result { counts_each_learner(finding, learners) }
+  claim every finding in result { lists_each_misreading(finding, learners) }
+  claim every at in 1..result.size { may_come_before(result[at - 1], result[at]) }
 
   var found = pairs_in(table).map(pair => finding_for(pair, learners))
-  found.sort_by(it => (-it.surprised, it.agreed(), it.pair.first.level - it.pair.second.level))
+  found.sort_by(
+    it => (-it.surprised, it.agreed(), -(it.pair.first.level - it.pair.second.level).abs())
+  )
   found
+}
+
+spec fn may_come_before(a: Finding, b: Finding) -> Bool {
+  if a.surprised != b.surprised { return a.surprised > b.surprised }
+  if a.agreed() != b.agreed() { return a.agreed() < b.agreed() }
+  (a.pair.first.level - a.pair.second.level).abs()
+    >= (b.pair.first.level - b.pair.second.level).abs()
 }
 
 pub fn Finding.agreed(self) -> Int { @asked - @surprised - @unsure }

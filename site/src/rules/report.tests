@@ -52,3 +52,16 @@ test "pairs go by how many were surprised, then how few agreed, then how far apa
     "“negative” goes before “or”",
   ]
 }
+
+test "a miss one way round isn't hidden by a right answer or a 'not sure' the other way" {
+  wrong = each("(x plus y) times z", "x times (y plus z)")
+  other = if wrong.starts_with("(") {
+    each("(x times y) plus z", "x times y plus z")
+  } else {
+    each("x plus (y times z)", "x plus y times z")
+  }
+
+  for found in [findings_from([[wrong, other]]), findings_from([[other, wrong]])] {
+    expect found[0].tally() == "Surprised 1 of 1 learner asked." and found[0].agreed() == 0
+  }
+}
