@@ -64,6 +64,25 @@ pub fn reaction_to(answers: [Answer], pair: Pair) -> Reaction {
   :not_asked
 }
 
+// No answer in the drill, right or wrong, changes how a learner is counted for any pair.
+pub proof fn drill_changes_no_reaction(
+  table: Table,
+  before: [Answer],
+  after: [Answer],
+  chosen: Side?,
+  pair: Pair,
+) {
+  require drill.next_question(table, before) is some(asked)
+    and after == before + [Answer.to(asked, chosen)]
+  claim reaction_to(after, pair) == reaction_to(before, pair)
+
+  prove every question in pair.questions() {
+    first_reaction(after, question) == first_reaction(before, question)
+  } by {
+    if is_answered(before, question) { later_answers_change_no_reaction(before, after, question) }
+  }
+}
+
 // How many learners first grouped a question in the way that the table doesn't.
 pub data Misreading { question: Question, count: Int }
 
