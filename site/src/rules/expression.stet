@@ -1,5 +1,5 @@
 // An expression in words: reading one that's typed, and saying how it groups.
-import ./grouping { Grouping }
+import ./grouping { Grouping, is_joined_up }
 import ./operators { Entry, Table }
 import ./words
 
@@ -22,10 +22,20 @@ pub type Mistake =
 
 // An operator may be given by its name or by its symbol. Any other word is a value.
 pub fn read(table: Table, text: Str) -> Expression {
+  claim if succeeds {
+    every entry in result.operators { table.entries.has(entry) }
+  }
+
+  claim if succeeds { is_joined_up(result.operators) }
+
   if text.has('(') or text.has(')') { fail Mistake.brackets }
   typed = words.split(text)
   var operators = List<Entry>(), values: List<Text> = [""], is_value_due = true, at = 0
   while at < typed.size {
+    invariant every entry in operators { table.entries.has(entry) }
+    invariant is_joined_up(operators)
+    invariant if operators.last() is some(last) and last.kind == :postfix { not is_value_due }
+
     if operator_at(table, typed[at..], is_prefix: is_value_due) is some((entry, size)) {
       if operators.size == max_operators { fail Mistake.too_long }
       operators.push(entry)
@@ -47,6 +57,10 @@ pub fn read(table: Table, text: Str) -> Expression {
 // The operator that `rest` begins with, and how many words it takes. A table has no name that could
 // also be heard as two, so where several match, only the longest can make sense.
 fn operator_at(table: Table, rest: [Text], is_prefix: Bool) -> (Entry, Int)? {
+  claim if result is some((entry, _)) {
+    table.entries.has(entry) and (entry.kind == :prefix) == is_prefix
+  }
+
   var longest: (Entry, Int)? = none
   for entry in table.entries {
     if (entry.kind == :prefix) != is_prefix { continue }

@@ -96,6 +96,68 @@ pub proof fn no_operator_waits_for_a_later_level(grouping: Grouping) {
   }
 }
 
+// Among infix operators of one level, a run goes in that level's direction.
+pub proof fn a_level_keeps_its_direction(left: Grouping, outer: Entry, right: Grouping) {
+  require follows_table(:node(left, outer, right))
+  require every entry in operators_in(left) + operators_in(right) {
+    entry.kind.position == :infix and (entry.level != outer.level or entry.kind == outer.kind)
+  }
+
+  claim if outer.kind == :left {
+    every inner in operators_in(right) { inner.level < outer.level }
+  }
+
+  claim if outer.kind == :right {
+    every inner in operators_in(left) { inner.level < outer.level }
+  }
+
+  no_operator_waits_for_a_later_level(left)
+  no_operator_waits_for_a_later_level(right)
+}
+
+// Whether no prefix operator comes straight after a postfix one, which would leave two values side
+// by side.
+pub spec fn is_joined_up(expression: [Entry]) -> Bool {
+  every at in 1..expression.size {
+    expression[at - 1].kind != :postfix or expression[at].kind != :prefix
+  }
+}
+
+spec fn has_no_stray_part(grouping: Grouping) -> Bool {
+  :node(left, operator, right) = grouping else return true
+  (operator.kind != :prefix or left == :leaf)
+    and (operator.kind != :postfix or right == :leaf)
+    and has_no_stray_part(left)
+    and has_no_stray_part(right)
+}
+
+// Whatever their levels, a prefix operator never takes what's before it, nor a postfix one what's
+// after it. So "x power negative y" is never "(x power) negative y".
+pub proof fn operators_keep_to_their_sides(grouping: Grouping) {
+  require follows_table(grouping) and is_joined_up(operators_in(grouping))
+  claim has_no_stray_part(grouping)
+
+  if grouping is :node(left, operator, right) {
+    spec at = operators_in(left).size
+    prove operators_in(grouping)[..at] == operators_in(left)
+    prove operators_in(grouping)[at + 1..] == operators_in(right)
+    operators_keep_to_their_sides(left)
+    operators_keep_to_their_sides(right)
+    if operator.kind == :postfix and right != :leaf {
+      starts_with_a_prefix(operator, right)
+      prove operators_in(grouping)[at] == operator
+        and operators_in(grouping)[at + 1] == operators_in(right)[0]
+    }
+  }
+}
+
+proof fn starts_with_a_prefix(previous: Entry, part: Grouping) {
+  require previous.kind == :postfix and part != :leaf and start_wins(previous, part)
+  claim not operators_in(part).is_empty() and operators_in(part)[0].kind == :prefix
+
+  if part is :node(left, _, _) and left != :leaf { starts_with_a_prefix(previous, left) }
+}
+
 // No expression has a second grouping that follows the table.
 pub proof fn has_one_grouping(a: Grouping, b: Grouping) {
   require follows_table(a) and follows_table(b) and operators_in(a) == operators_in(b)
