@@ -5,5 +5,8 @@ limits site
   may connect to self
   // Answers only leave the browser when someone copies or downloads them.
   nobody may use Http
+  // There's no time limit, so nothing may tell the time. No limit covers a page's `sleep`, so
+  // app.tests leaves each screen alone for a year.
+  nobody may use Clock, Timer, tasks, Window.next_frame
 
 ui site/

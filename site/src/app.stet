@@ -1,8 +1,11 @@
+must be proved
+
 import site
 import widgets/dialog
 import ./parts/announcer { Announcer }
 import ./parts/navigation { Masthead }
 import ./parts/voice { BrowserVoice, Voice }
+import ./rules/roster
 import ./saved
 import ./screens/drill_screen { DrillScreen }
 import ./screens/invitation { InvitationScreen }
@@ -14,6 +17,9 @@ import ./screens/table_screen { TableScreen }
 
 // The page has no routes, so it works from any folder of any static host.
 const config = site.Config { base: "./" }
+
+// On every screen, a learner and their answers are only deleted once someone has agreed to it.
+claim before roster.Roster.remove(_, _, _) { dialog.confirm returned true }
 
 with Voice = BrowserVoice {}
 

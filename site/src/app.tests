@@ -1,5 +1,5 @@
-import test_tabs { BrowserTab, css, open_tab }
-import ./helpers { asked, heard, open_with, text_of }
+import test_tabs { BrowserTab, css, open_tab, wait }
+import ./helpers { add_learner, answer_survey, asked, heard, open_with, text_of, type_reply }
 
 with test_tabs
 
@@ -35,6 +35,57 @@ test "a table can be entered, answered, drilled and reported with only the keybo
   expect heard(tab) == "Nothing left to drill."
   go_by_keys(tab, "Surprises")
   expect text_of(tab, "h3") == "In the table, a run of “to” goes right to left."
+}
+
+// Ada has three circles, some misses to drill and some questions left, and isn't the only learner.
+fn open_in_use() -> BrowserTab {
+  tab = open_with("prefix: a, b, c\nleft: plus, minus")
+  add_learner(tab, "Ada")
+  var groupings: List<Text> = ["(x plus y) minus z", "(x minus y) plus z"]
+  for name in ["a", "b", "c"] { groupings += ["({name} y) plus z", "{name} (y minus z)"] }
+  answer_survey(tab, groupings)
+  tab.press("u")
+  tab
+}
+
+fn focused(tab: BrowserTab) -> Text {
+  if tab.count(css(":focus")) == 0 { "" } else { tab.name_of(css(":focus")) }
+}
+
+fn outlasts_a_year(tab: BrowserTab) -> Bool {
+  before = (tab.screen(), focused(tab), tab.stored(:local, "learners"))
+  wait(24h * 365)
+  before == (tab.screen(), focused(tab), tab.stored(:local, "learners"))
+}
+
+test "no screen changes by itself, nor does what's half typed in it" {
+  tab = open_in_use()
+  for screen in screens {
+    tab.click(screen)
+    for id in ["reply", "table-text", "try", "rename", "newcomer", "sheets"] {
+      if tab.count(css("#{id}")) == 1 { tab.type(css("#{id}"), "1") }
+    }
+
+    expect outlasts_a_year(tab)
+  }
+}
+
+test "no message, verdict or dialog goes away by itself" {
+  tab = open_in_use()
+  type_reply(tab, "seven")
+  expect outlasts_a_year(tab)
+  for (screen, button) in [
+    ("Drill", "3 Not sure"),
+    ("Table", "Group it"),
+    ("Table", "Copy the link for learners"),
+    ("Learners", "Add these answers"),
+    ("Learners", "Delete Ada"),
+  ] {
+    tab.click(screen)
+    unpressed = tab.screen()
+    tab.click(button)
+    expect tab.screen() != unpressed and outlasts_a_year(tab)
+  }
 }
 
 test "the keys still answer after Back, and after a click beside the question" {

@@ -1,4 +1,4 @@
-import test_tabs { css, open_tab }
+import test_tabs { css, open_tab, wait }
 import ../helpers { asked, open_with, text_of }
 
 with test_tabs
@@ -28,6 +28,7 @@ test "a link doesn't replace someone's own table unless they agree" {
   tab = open_with("language: Mine\nleft: plus")
   tab.visit(link_to(tiny))
   expect text_of(tab, ".alert").starts_with("This replaces the table for Mine")
+  wait(24h * 365)
   tab.click("Keep my table")
   expect tab.is_visible("In use: Mine")
 }
