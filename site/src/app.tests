@@ -1,4 +1,4 @@
-import test_tabs { BrowserTab, css, open_tab, wait }
+import test_tabs { BrowserTab, css, open_tab, role, wait }
 import ./helpers { add_learner, answer_survey, asked, heard, open_with, text_of, type_reply }
 
 with test_tabs
@@ -50,6 +50,71 @@ fn open_in_use() -> BrowserTab {
 
 fn focused(tab: BrowserTab) -> Text {
   if tab.count(css(":focus")) == 0 { "" } else { tab.name_of(css(":focus")) }
+}
+
+// What a screen reader calls each stop of the Tab key, from the screen's heading to its end.
+fn tab_stops(tab: BrowserTab, screen: Str) -> List<Text> {
+  tab.press_in(screen, "enter")
+  var names = List<Text>()
+  for _ in 0..30 {
+    tab.press("tab")
+    if tab.count(css("main :focus")) == 0 { return names }
+    names.push(focused(tab))
+  }
+
+  panic("the Tab key never leaves the screen")
+}
+
+test "the Tab key reaches every control on every screen, by a name that says what it does" {
+  tab = open_in_use()
+  expect tab_stops(tab, "Ranking") == ["1 more circle", "Drill 4 pairs"]
+  expect tab_stops(tab, "Questions") == [
+    "Read aloud", "1 x minus y", "2 y minus z", "3 Not sure", "Or type your answer",
+    "Undo last answer", "Show my ranking so far",
+  ]
+  expect tab_stops(tab, "Drill")
+    == ["Read aloud", "1 a y", "2 y minus z", "3 Not sure", "Or type your answer"]
+  expect tab_stops(tab, "Table") == [
+    "One line for each level, from the one that goes first",
+    "Save table",
+    "Sprout",
+    "School arithmetic",
+    "C",
+    "Spreadsheet formulas",
+    "Smalltalk",
+    "An expression, in names or symbols. Any other word is a value.",
+    "Group it",
+    "Copy the link for learners",
+  ]
+  expect tab_stops(tab, "Surprises") == [
+    "Copy this list as text", "Learners’ first answers, by pair",
+    "In the table", "Surprised", "Not sure", "Agreed",
+  ]
+  expect tab_stops(tab, "Learners") == [
+    "Switch to Learner 1",
+    "Delete Learner 1",
+    "Delete Ada",
+    "New name for Ada",
+    "Rename",
+    "Name of another learner",
+    "Add learner",
+    "Download my answers",
+    "Copy my answers",
+    "Paste one learner’s answers, or several",
+    "Add these answers",
+    "Open files",
+  ]
+}
+
+test "a screen reader gets all that's said in words, and none of the drawings" {
+  tab = open_in_use()
+  expect tab.texts(role(:status)).has(heard(tab)) and heard(tab).starts_with("Taken back.")
+  for screen in screens {
+    tab.click(screen)
+    drawings = tab.count(css(".figure, .ring, .bar, progress"))
+    expect tab.count(css(":is(.figure, .ring, .bar, progress)[aria-hidden=true]")) == drawings
+    expect tab.count(css("[aria-hidden=true]:not(svg)")) == drawings
+  }
 }
 
 fn outlasts_a_year(tab: BrowserTab) -> Bool {
