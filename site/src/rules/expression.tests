@@ -96,6 +96,27 @@ test "any table groups any expression as a Pratt parser does" (kinds: [Kind; 4],
   expect "({expression.bracketed()})" == pratt(table, edit tokens, limit: 99)
 }
 
+test "the steps that a listener hears are the grouping that the brackets show" (picks: List<u8>) {
+  expression = expression_of(table_text.read(sample), picks)
+  var results = List<Text>()
+  for step in expression.steps() {
+    var spelled_out: Text = step
+    for at, earlier in reverse results {
+      spelled_out = spelled_out.replace("result {at + 1}", earlier)
+    }
+
+    results.push("({spelled_out})")
+  }
+
+  expect results.size == expression.operators.size
+  if results.last() is some(whole) { expect whole == "({expression.bracketed()})" }
+}
+
+test "an expression reads back the same from its words and from its symbols" (picks: List<u8>) {
+  expression = expression_of(table_text.read(sample), picks)
+  expect parsed(expression.spoken()) == expression and parsed(expression.in_code()) == expression
+}
+
 // Every way to hear `rest` as operators and values, by trying them all.
 fn count_readings(table: Table, rest: [Text], is_value_due: Bool) -> Int {
   if rest.is_empty() {

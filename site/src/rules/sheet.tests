@@ -1,5 +1,6 @@
 import ./helpers { answers_of, generated_answers, table_of }
-import ./question { Side }
+import ./question { Side, questions_in }
+import ./table_text
 
 const sample = "postfix: is null\nprefix: not, not sure\nleft: divided by, größer"
 
@@ -21,6 +22,47 @@ test "sheets read back, even when they're quoted in a mail" (picks: List<(u8, Si
   ben = Learner { id: 2, name: "Ben" }
   expect read(write(ada)) == [ada]
   expect read("Hello!\n\n{write(ben)}\n{write(ada)}".replace("\n", "\r\n> ")) == [ben, ada]
+}
+
+// Some of the words that a sheet uses for itself, and some whose case or spacing is awkward.
+const awkward_words: List<Text> = [
+  "not",
+  "sure",
+  "Answers",
+  "from",
+  "xy",
+  "İ",
+  "ΟΣ",
+  "7",
+  "_",
+  "\u{a0}",
+]
+
+test "sheets read back whatever the operators are called" (names: [[u8; 2]; 3], chosen: Side?) {
+  called =
+    names.map(picks => picks.map(at => awkward_words[Int(at) % awkward_words.size]).join(" "))
+  table = table_text.read("prefix: {called[0]}\nleft: {called[1]}\npostfix: {called[2]}") catch _ {
+    return
+  }
+
+  learner = Learner {
+    id: 1,
+    name: "Ada",
+    answers: questions_in(table).map(it => Answer.to(it, chosen)),
+  }
+
+  expect read(write(learner)) == [learner]
+}
+
+test "a sheet reads back whatever its learner is called" (typed: Text) {
+  name = typed.replace("\n", "").replace("\r", "").trim()  // A field for a name has one line.
+  if name.is_blank() { return }
+  expect read(write(Learner { id: 1, name })) == [Learner { id: 1, name }]
+}
+
+test "a file may begin with a byte order mark" {
+  ada = Learner { id: 1, name: "Ada" }
+  expect read("\u{feff}{write(ada)}") == [ada]
 }
 
 test "a damaged sheet is refused by its line" {

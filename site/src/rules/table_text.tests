@@ -17,6 +17,19 @@ test "a table is read a level at a time, whatever its spacing and capitals" {
   ]
 }
 
+test "every operator that's written gets its line's kind and level" (levels: List<(Kind, u8)>) {
+  var lines: List<Text> = ["left: first"]
+  var expected = [Entry { name: "first", kind: :left, level: 1 }].list()
+  for (kind, pick) in levels.first_items(15) {
+    level = expected[expected.size - 1].level + 1
+    names = List.filled_by(Int(pick) % 3 + 1, n => "op{level} n{n}")
+    lines += ["{kind.name}: {names.join(", ")}", ["", "language: Any"][Int(pick) % 2]]
+    expected += names.map(name => Entry { name, kind, level })
+  }
+
+  expect read(lines.join("\n")).entries == expected
+}
+
 test "a line that can't be read is refused by its number" {
   expect problem_in("left: plus\n\nminus").starts_with("Line 3: begin the line with left")
   expect read("left:  ,") fails Problem { line: 1, flaw: :no_operators }
