@@ -1,0 +1,84 @@
+import test_tabs { BrowserTab, css, open_tab }
+import ./helpers { asked, open_with }
+
+with test_tabs
+
+type Person = ada | ben
+type Key = one | two | three
+type Step = answer(Key) | drill(Key) | undo | switch_to(Person) | reload
+type Steps = List<(Bool, Step)> where it.size <= 12
+
+// A line of a learner's sheet, and whether it was given in the drill.
+data Given { line: Text, is_drilled: Bool }
+
+fn switch_to(tab: BrowserTab, name: Str) {
+  tab.click("Learners")
+  if tab.is_visible("Switch to {name}") { tab.click("Switch to {name}") }
+}
+
+fn sheet_lines(tab: BrowserTab, name: Str) -> List<Text> {
+  switch_to(tab, name)
+  if not tab.is_visible("Copy my answers") { return [] }
+  tab.click("Copy my answers")
+  (tab.copied() else "").lines()[2..].map(line => "{line}")
+}
+
+// Presses the key, and returns the line that the screen said it stood for, if it had a question.
+fn give(tab: BrowserTab, key: Key) -> Text? {
+  label = try tab.texts(css(".choices button")).get(Int(key))
+  line = "{asked(tab)}: {label[2..].lower_ascii()}"
+  tab.press_in(css("h1"), label[..1])
+  line
+}
+
+test "whatever two tabs do, each learner has just the answers that they gave" (steps: Steps) {
+  first = open_with("prefix: not\nleft: plus\npostfix: squared")
+  helpers.add_learner(first, "ben")
+  helpers.add_learner(first, "ada")
+  second = open_tab("/")
+  var model: [List<Given>; 2] = [[], []], person = Person.ada
+  for (is_first, step) in steps {
+    tab = if is_first { first } else { second }
+    tab.click("Questions")
+    edit given = model[Int(person)]
+    match step {
+      :answer(key) => if give(tab, key) is some(line) {
+        given.push(Given { line, is_drilled: false })
+      }
+      :drill(key) => {
+        tab.click("Drill")
+        if give(tab, key) is some(line) { given.push(Given { line, is_drilled: true }) }
+      }
+      :undo => {
+        tab.press_in(css("h1"), "u")
+        if given.last() is some(last) and not last.is_drilled { _ = given.pop() }
+      }
+      :switch_to(other) => {
+        switch_to(tab, other.name)
+        person = other
+      }
+      :reload => tab.reload()
+    }
+  }
+
+  expect sheet_lines(second, "Learner 1") == []
+  for who in Person.all {
+    expect sheet_lines(first, who.name) == model[Int(who)].map(it => it.line)
+  }
+}
+
+test "a tab that's behind answers for the learner that it shows, and loses nobody's answers" {
+  other = open_with("prefix: not, negative\npostfix: squared")
+  helpers.add_learner(other, "Ada")
+  before = other.stored(:local, "learners")
+  helpers.add_learner(other, "Ben")
+  from_ben = give(other, :two) else panic("Ben has a question")
+  after = other.stored(:local, "learners")
+
+  behind = open_tab("/", browser: "frozen")
+  behind.store(:local, "table", other.stored(:local, "table"))
+  behind.store(:local, "learners", before)
+  behind.store(:local, "learners", after, is_heard: false)
+  from_ada = give(behind, :one) else panic("Ada has a question")
+  expect sheet_lines(behind, "Ada") == [from_ada] and sheet_lines(behind, "Ben") == [from_ben]
+}
