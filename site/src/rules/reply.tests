@@ -13,7 +13,9 @@ test "a side is picked by number, by its words or by its operator" {
     expect reply_to("x plus y divided by z", typed) == some(:choose(:right))
   }
 
-  expect reply_to("x plus y divided by z", "3") == some(:choose(none))
+  for typed in ["3", "?", "Not sure"] {
+    expect reply_to("x plus y divided by z", typed) == some(:choose(none))
+  }
 }
 
 test "what doesn't pick one side isn't taken for an answer" {

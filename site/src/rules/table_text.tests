@@ -37,6 +37,8 @@ test "a line that can't be read is refused by its number" {
   expect read("left: plus + minus -") fails Problem { flaw: :symbol_inside_name(_), .. }
   expect read("left: plus (+)") fails Problem { flaw: :brackets("plus"), .. }
   expect read("left: x or") fails Problem { flaw: :names_a_value("x or"), .. }
+  expect read("left: by Y") fails Problem { flaw: :names_a_value("by y"), .. }
+  expect read("left: z") fails Problem { flaw: :names_a_value("z"), .. }
 }
 
 test "a table that would leave an expression with no grouping, or with two, is refused" {
@@ -61,6 +63,13 @@ test "names and symbols may overlap where they can't be confused" {
   expect problem_in("prefix: not\nleft: in, not in") == "none"
   expect problem_in("prefix: negative -\nleft: minus -") == "none"
   expect problem_in("prefix: not\nleft: is, is nothing") == "none"
+}
+
+test "two operators may share a symbol only if just one of them is a prefix" {
+  (a, b) = (each(Kind.all), each(Kind.all))
+  is_accepted = problem_in("{a.name}: one %\n{b.name}: other %\nleft: plus") == "none"
+  expect is_accepted
+    == ((a, b) is (:prefix, :left | :right | :postfix) | (:left | :right | :postfix, :prefix))
 }
 
 test "a table needs two operators that can want the same value" {

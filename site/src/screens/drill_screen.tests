@@ -1,5 +1,5 @@
 import test_tabs { BrowserTab, css, open_tab, wait }
-import ../helpers { answer_survey, asked, heard, open_with, text_of, type_reply }
+import ../helpers { add_learner, answer_survey, asked, heard, open_with, text_of, type_reply }
 
 with test_tabs
 
@@ -89,4 +89,33 @@ test "a tab that hasn't heard of an answer in the drill can't take it back" {
   frozen.press("u")
   expect frozen.stored(:local, "learners") == after
   expect heard(frozen) == "There’s no answer to take back."
+}
+
+test "the drill is of the learner who's answering, and may have the left part first" {
+  tab = open_with("prefix: negative, not\npostfix: squared")
+  answer_survey(tab, ["negative (y squared)", "not (y squared)"])
+  add_learner(tab, "Ada")
+  part = asked(tab).strip_suffix(" squared") else ""
+  tab.press("2")
+  tab.click("Drill")
+  var verdicts = List<Text>()
+  for key in ["2", "1", "1"] {
+    expect text_of(tab, "h2") == "1 pair to go"
+    tab.press(key)
+    expect text_of(tab, ".bracket.marked") == "1"
+    verdicts.push(text_of(tab, ".verdict strong"))
+    tab.press("enter")
+  }
+
+  expect verdicts == ["No", "Correct", "Correct"].map(it => "{it}: {part} is first.")
+  expect text_of(tab, ".finish")
+    == "Your latest answers agree with the table, with 1 question still to ask."
+}
+
+test "feedback doesn't stay for another learner, when another tab switches to them" {
+  tab = open_drill()
+  tab.press("2")
+  expect tab.count(css(".verdict")) == 1
+  add_learner(open_tab("/"), "Ada")
+  expect tab.count(css(".verdict")) == 0 and text_of(tab, "h2") == "Nothing left to drill"
 }

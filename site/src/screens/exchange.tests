@@ -55,3 +55,13 @@ test "answers are opened from a file, and another kind of file is refused" {
   tab.type(css("input[type=file]"), "photo.txt")
   expect heard(tab).starts_with("photo.txt: There are no answers in that.")
 }
+
+test "every learner in one paste is added, with their own answers" {
+  tab = open_tab("/?screen=learners")
+  tab.type(field, "Answers from: Ben\nLearner number: 9223372036854775807\n{from_ada}")
+  tab.click("Add these answers")
+  expect heard(tab) == "Added Ben, with 0 answers. Added Ada, with 1 answer."
+  tab.reload()
+  expect tab.texts(css(".roster b")) == ["Learner 1", "Ben", "Ada"]
+  expect tab.texts(css(".roster small")) == [0, 0, 1].map(n => "{n} of 35 questions answered")
+}

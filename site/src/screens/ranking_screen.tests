@@ -51,6 +51,7 @@ test "a circular belief is told and drawn" {
   ])
   tab.click("Ranking")
   expect tab.count(css(".tiers > li")) == 1 and tab.count(css(".circular .standing")) == 3
+  expect text_of(tab, ".circular .note") == "These go round in a circle, so they share one place."
   expect tab.texts(css(".circle li")) == [
     "“negative” goes before “times”",
     "“times” is level with “plus”",
@@ -101,4 +102,13 @@ test "operators that are believed to be level, right to left, share a place" {
   expect tab.texts(css(".standing > span")) == ["Level with: times.", "Level with: plus."]
   expect text_of(tab, "#differences li p")
     == "You: “times” is level with “plus”, right to left. | Table: “times” goes before “plus”."
+}
+
+test "a belief about a run of one operator is told, though it places nothing" {
+  tab = open_with(arithmetic)
+  answer_survey(tab, ["x plus (y plus z)"])
+  tab.click("Ranking")
+  expect text_of(tab, "#unplaced") == "Not placed yet: negative, plus, times."
+  expect tab.texts(css("#differences li p"))
+    == ["You: a run of “plus” goes right to left.", "Table: a run of “plus” goes left to right."]
 }

@@ -70,3 +70,19 @@ test "only the ten most surprising pairs are listed, and the rest are in the tab
     == List.filled_by(10, n => "In the table, “first” goes before “op{10 - n}”.")
   expect tab.count(css("tbody tr")) == 11
 }
+
+test "every pair that's been asked can be reached, even one that nobody was sure of" {
+  set_time_limit(120s)
+  (before, after) = (List.filled_by(8, n => "pre{n}"), List.filled_by(7, n => "post{n}"))
+  tab = open_with("prefix: {before.join(", ")}\npostfix: {after.join(", ")}")
+  answer_survey(tab, [])
+  tab.click("Surprises")
+  expect tab.texts(css(".stats dd")) == ["1", "56", "0"]
+  var rows = tab.texts(css("tbody tr"))
+  while tab.is_enabled("Next page") {
+    tab.click("Next page")
+    rows += tab.texts(css("tbody tr"))
+  }
+
+  expect rows.sorted() == before.flat_map(a => after.map(b => "“{a}” goes before “{b}” 0 1 0"))
+}

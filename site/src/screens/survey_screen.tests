@@ -111,3 +111,13 @@ test "the first screen points designers to the table, until they've entered thei
   expect open_tab("/").is_visible("enter your own table")
   expect not open_with("left: plus").is_visible("enter your own table")
 }
+
+test "undo leaves alone an answer about operators that the table no longer has" {
+  tab = open_with("left: plus")
+  tab.press("1")
+  tab.store(:local, "table", `"left: minus"`)
+  tab.press_in(css("h1"), "u")
+  expect asked(tab) == "x minus y minus z" and heard(tab) == "There’s no answer to take back."
+  tab.store(:local, "table", `"left: plus"`)
+  expect text_of(tab, "h2") == "That’s every question"
+}
