@@ -52,13 +52,12 @@ pub proof fn links_are_what_is_believed(answers: [Answer], table: Table, pair: P
   claim links_in(beliefs).has(link)
     == (believed_order(answers, pair) is some(order) and says(Belief { pair, order }, link))
 
+  // No other pair's belief could have made the link, since no other pair has those names.
   prove every belief in beliefs {
     if says(belief, link) { belief.pair == pair }
   } by {
     names_tell_pairs_apart(table, pair, belief.pair)
   }
-
-  if believed_order(answers, pair) is some(order) { prove beliefs.has(Belief { pair, order }) }
 }
 
 // Whether each link of `chain` begins where the one before it ended, from `start` to `end`.

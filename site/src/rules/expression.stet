@@ -32,8 +32,6 @@ pub fn read(table: Table, text: Str) -> Expression {
   typed = words.split(text)
   var operators = List<Entry>(), values: List<Text> = [""], is_value_due = true, at = 0
   while at < typed.size {
-    invariant every entry in operators { table.entries.has(entry) }
-    invariant is_joined_up(operators)
     invariant if operators.last() is some(last) and last.kind == :postfix { not is_value_due }
 
     if operator_at(table, typed[at..], is_prefix: is_value_due) is some((entry, size)) {

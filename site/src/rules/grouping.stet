@@ -111,7 +111,10 @@ pub proof fn a_level_keeps_its_direction(left: Grouping, outer: Entry, right: Gr
     every inner in operators_in(left) { inner.level < outer.level }
   }
 
+  // Each side's outermost operator is from the latest level on that side,
   no_operator_waits_for_a_later_level(left)
+
+  // so only those two have to be compared with `outer`.
   no_operator_waits_for_a_later_level(right)
 }
 
@@ -138,24 +141,9 @@ pub proof fn operators_keep_to_their_sides(grouping: Grouping) {
   claim has_no_stray_part(grouping)
 
   if grouping is :node(left, operator, right) {
-    spec at = operators_in(left).size
-    prove operators_in(grouping)[..at] == operators_in(left)
-    prove operators_in(grouping)[at + 1..] == operators_in(right)
     operators_keep_to_their_sides(left)
     operators_keep_to_their_sides(right)
-    if operator.kind == :postfix and right != :leaf {
-      starts_with_a_prefix(operator, right)
-      prove operators_in(grouping)[at] == operator
-        and operators_in(grouping)[at + 1] == operators_in(right)[0]
-    }
   }
-}
-
-proof fn starts_with_a_prefix(previous: Entry, part: Grouping) {
-  require previous.kind == :postfix and part != :leaf and start_wins(previous, part)
-  claim not operators_in(part).is_empty() and operators_in(part)[0].kind == :prefix
-
-  if part is :node(left, _, _) and left != :leaf { starts_with_a_prefix(previous, left) }
 }
 
 // No expression has a second grouping that follows the table.

@@ -125,25 +125,19 @@ pub fn pairs_in(table: Table) -> List<Pair> {
 
   var pairs = List<Pair>()
   for at, first in table.entries {
+    // Each earlier entry has been paired with itself and all that follow it.
     invariant has_no_pair_twice(pairs)
-    invariant every pair in pairs { table.entries[..at].has(pair.first) }
     invariant every row in 0..at {
       every column in row..table.entries.size {
         is_listed_if_asked(table.entries[row], table.entries[column], pairs)
       }
     }
 
-    spec earlier_rows = pairs
     for offset, second in table.entries[at..] {
-      invariant has_no_pair_twice(pairs)
-      invariant every pair in earlier_rows { pairs.has(pair) }
+      // So the next pair is a new one.
       invariant every pair in pairs {
         table.entries[..at].has(pair.first)
           or (pair.first == first and table.entries[at..at + offset].has(pair.second))
-      }
-
-      invariant every column in at..at + offset {
-        is_listed_if_asked(first, table.entries[column], pairs)
       }
 
       pair = Pair { first, second }

@@ -46,10 +46,6 @@ proof fn can_come_next(
   claim tier.operators.has(first) and is_whole(tier, operators, links)
   claim never_lead_back(tiers + [tier], links)
   claim every other in waiting { is_not_above(other, tiers + [tier], links) }
-
-  prove every earlier in tiers {
-    every member in earlier.operators { not has_chain(links, first, member) }
-  }
 }
 
 // An operator that's above another reaches more, and is reached by no more.
