@@ -57,17 +57,9 @@ pub fn rank(operators: [Operator], links: [Link]) -> Ranking {
     if not links.any(link => link.from == operator or link.to == operator) {
       unplaced.push(operator)
     } else if not tiers.any(tier => tier.operators.has(operator)) {
-      var members = by_name.filter(it => reach.leads(operator, it) and reach.leads(it, operator))
-      prove every other in operators {
-        members.has(other) == (reach.ends[operator].has(other) and reach.ends[other].has(operator))
-      }
+      tier = tier_of(operator, by_name, reach, links)
 
-      prove every other in operators { members.has(other) == are_joined(operator, other, links) }
-      members.sort_by(member => losses_less_wins(member, links))
-      prove every other: Operator {
-        members.has(other) == (operators.has(other) and are_joined(operator, other, links))
-      }
-
+      // Any operator that's above this one isn't as deep, so it has its place already.
       prove every waiting in by_depth[at..] { reach.depth(operator) <= reach.depth(waiting) }
       prove every waiting in by_depth[at..] {
         if has_chain(links, waiting, operator) { has_chain(links, operator, waiting) }
@@ -75,13 +67,29 @@ pub fn rank(operators: [Operator], links: [Link]) -> Ranking {
         is_deeper(reach, waiting, operator)
       }
 
-      tier = Tier { operators: members, is_circular: has_inner_order(members, links) }
       proof can_come_next(tier, operator, tiers, by_depth[at..], operators, links)
       tiers.push(tier)
     }
   }
 
   Ranking { tiers, unplaced }
+}
+
+fn tier_of(operator: Operator, by_name: [Operator], reach: Reach, links: [Link]) -> Tier {
+  proved require by_name.has(operator) and reach.follows(by_name, links)
+  claim every other: Operator {
+    result.operators.has(other) == (by_name.has(other) and are_joined(operator, other, links))
+  }
+
+  claim result.is_circular == has_inner_order(result.operators, links)
+
+  var members = by_name.filter(it => reach.leads(operator, it) and reach.leads(it, operator))
+  prove every other in by_name {
+    members.has(other) == (reach.ends[operator].has(other) and reach.ends[other].has(operator))
+  }
+
+  members.sort_by(member => losses_less_wins(member, links))
+  Tier { operators: members, is_circular: has_inner_order(members, links) }
 }
 
 spec fn is_linked(operator: Operator, links: [Link]) -> Bool {
@@ -136,11 +144,15 @@ pub type Reach { ends: Map<Operator, Set<Operator>> }
     }
   }
 
-pub fn Reach.new(operators: [Operator], links: [Link]) -> Reach {
-  claim every start in operators {
-    result.ends.has(start)
-      and every end: Operator { result.ends[start].has(end) == has_chain(links, start, end) }
+spec fn Reach.follows(self, operators: [Operator], links: [Link]) -> Bool {
+  every start in operators {
+    @ends.has(start)
+      and every end: Operator { @ends[start].has(end) == has_chain(links, start, end) }
   }
+}
+
+pub fn Reach.new(operators: [Operator], links: [Link]) -> Reach {
+  claim result.follows(operators, links)
 
   var ends = Map<Operator, Set<Operator>>()
   for at, start in operators {
