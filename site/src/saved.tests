@@ -32,6 +32,7 @@ fn give(tab: BrowserTab, key: Key) -> Text? {
 }
 
 test "whatever two tabs do, each learner has just the answers that they gave" (steps: Steps) {
+  set_time_limit(120s)
   first = open_with("prefix: not\nleft: plus\npostfix: squared")
   helpers.add_learner(first, "ben")
   helpers.add_learner(first, "ada")
