@@ -24,6 +24,7 @@ pub fn rank(operators: [Operator], links: [Link]) -> Ranking {
   }
 
   claim every operator in result.unplaced { not is_linked(operator, links) }
+  claim every tier in result.tiers { tier.operators.all(member => is_linked(member, links)) }
 
   // A tier has just the operators that chains join both ways, and no chain leads to an earlier
   // tier.
@@ -50,6 +51,7 @@ pub fn rank(operators: [Operator], links: [Link]) -> Ranking {
 
     invariant every other in unplaced { not is_linked(other, links) }
     invariant every tier in tiers { is_whole(tier, operators, links) }
+    invariant every tier in tiers { tier.operators.all(member => is_linked(member, links)) }
     invariant never_lead_back(tiers, links)
     invariant every tier in tiers { tier.is_circular == has_inner_order(tier.operators, links) }
     invariant every waiting in by_depth[at..] { is_not_above(waiting, tiers, links) }
@@ -58,6 +60,9 @@ pub fn rank(operators: [Operator], links: [Link]) -> Ranking {
       unplaced.push(operator)
     } else if not tiers.any(tier => tier.operators.has(operator)) {
       tier = tier_of(operator, by_name, reach, links)
+      prove every member in tier.operators { is_linked(member, links) } by {
+        if not is_linked(member, links) { stays_inside(links, [member], member, operator) }
+      }
 
       // Any operator that's above this one isn't as deep, so it has its place already.
       prove every waiting in by_depth[at..] { reach.depth(operator) <= reach.depth(waiting) }

@@ -81,6 +81,17 @@ fn is_reached(links: [Link], from: Operator, to: Operator) -> Bool {
   found.has(to)
 }
 
+// How many links it takes to get from one operator to another that they lead to.
+fn distance(links: [Link], from: Operator, to: Operator) -> Int {
+  var found = [from].list(), count = 0
+  while not found.has(to) {
+    found = Set.of(links.filter(link => found.has(link.from)).map(link => link.to)).keys()
+    count += 1
+  }
+
+  count
+}
+
 test "any answers give a ranking that keeps every belief, and shows every circle" (
   choices: [Side?; 26],
 ) {
@@ -99,6 +110,11 @@ test "any answers give a ranking that keeps every belief, and shows every circle
     comes_back = is_reached(links, link.to, link.from)
     expect if comes_back { from == to } else { from < to }
     if not link.is_level { expect circles.any(it => it.links.has(link)) == comes_back }
+  }
+
+  expect circles.map(circle => circle.links.size).is_sorted()
+  for circle in circles {
+    expect circle.links.size == 1 + distance(links, circle.links[0].to, circle.links[0].from)
   }
 
   for tier in ranking.tiers {
