@@ -65,3 +65,15 @@ test "every learner in one paste is added, with their own answers" {
   expect tab.texts(css(".roster b")) == ["Learner 1", "Ben", "Ada"]
   expect tab.texts(css(".roster small")) == [0, 0, 1].map(n => "{n} of 35 questions answered")
 }
+
+test "an old copy doesn't replace an answer that was taken back and corrected" {
+  tab = open_tab("/?screen=learners")
+  corrected = from_ada.replace(": negative y", ": y power z")
+  for text in [corrected, "{from_ada}"] {
+    tab.type(field, text)
+    tab.click("Add these answers")
+  }
+
+  tab.visit("/?screen=surprises")
+  expect tab.texts(css(".stats dd")) == ["1", "1", "0"]
+}
