@@ -13,8 +13,16 @@ pub type Roster { pub readonly learners: List<Learner>, current_index: Int }
   claim every later in 0..@learners.size {
     every earlier in 0..later { @learners[earlier].id != @learners[later].id }
   }
+  // An answer is only ever lost by a change that someone asks for by name.
+  claim every method except [take_back_answer, remove] { keeps_every_answer(old self, self) }
 
 pub Roster is Json
+
+spec fn keeps_every_answer(before: Roster, after: Roster) -> Bool {
+  before.learners.size <= after.learners.size and every at, learner in before.learners {
+    after.learners[at].id == learner.id and learner.answers.is_prefix_of(after.learners[at].answers)
+  }
+}
 
 pub fn Roster.new(first_id: Int) -> Roster {
   claim result.learners.size == 1
