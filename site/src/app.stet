@@ -18,8 +18,9 @@ import ./screens/table_screen { TableScreen }
 // The page has no routes, so it works from any folder of any static host.
 const config = site.Config { base: "./" }
 
-// On every screen, a learner and their answers are only deleted once someone has agreed to it.
+// On every screen, a learner's answers are only deleted or replaced once someone has agreed to it.
 claim before roster.Roster.remove(_, _, _) { dialog.confirm returned true }
+claim before roster.Roster.replace_answers(_, _) { dialog.confirm returned true }
 
 with Voice = BrowserVoice {}
 

@@ -14,7 +14,9 @@ pub type Roster { pub readonly learners: List<Learner>, current_index: Int }
     every earlier in 0..later { @learners[earlier].id != @learners[later].id }
   }
   // An answer is only ever lost by a change that someone asks for by name.
-  claim every method except [take_back_answer, remove] { keeps_every_answer(old self, self) }
+  claim every method except [take_back_answer, replace_answers, remove] {
+    keeps_every_answer(old self, self)
+  }
 
 pub Roster is Json
 
@@ -113,45 +115,49 @@ pub fn Roster.add(edit self, learner: Learner) {
   @learners.push(Learner { ..learner, name })
 }
 
-pub type Merge = added | updated | unchanged
+pub type Merge = added | updated | unchanged | conflicting
 
 // Takes in a learner's answers from another browser. They may have sent them before, and the copies
-// may be opened in any order.
+// may be opened in any order. If they undid an answer in between, neither copy may carry on from
+// the other. Nothing then says which is newer, so that's left for a person to decide.
 pub fn Roster.merge(edit self, sent: Learner) -> Merge {
-  // Nobody else's answers change, and an older copy never takes any away.
-  claim every at, learner in old @learners {
-    if learner.id == sent.id {
-      @learners[at].answers.size >= learner.answers.size
-    } else {
-      @learners[at] == learner
-    }
-  }
-
-  // The longer copy is kept whole. Of two that are as long, it's the one that was sent.
-  spec known = (old @learners).first_where(it => it.id == sent.id)
-  spec kept = if known is some(it) and it.answers.size > sent.answers.size {
-    it.answers
-  } else {
-    sent.answers
-  }
-
-  claim @learners.any(it => it.id == sent.id and it.answers == kept)
-  claim @learners.size == old @learners.size + if known is none { 1 } else { 0 }
+  // Nobody else changes.
+  claim every at, learner in old @learners { learner.id == sent.id or @learners[at] == learner }
   claim @current().id == old @current().id
-  claim (result == :added) == (known is none)
-  claim (result == :unchanged) == (@learners == old @learners)
+
+  spec known = (old @learners).first_where(it => it.id == sent.id)
+  claim result == match known {
+    none => Merge.added
+    some(it) if sent.answers.is_prefix_of(it.answers) => Merge.unchanged
+    some(it) if it.answers.is_prefix_of(sent.answers) => Merge.updated
+    else => Merge.conflicting
+  }
+
+  claim @learners.size == old @learners.size + if known is none { 1 } else { 0 }
+  claim if result is :added | :updated {
+    @learners.any(it => it.id == sent.id and it.answers == sent.answers)
+  } else {
+    @learners == old @learners
+  }
 
   at = @index_of(sent.id) else {
     @add(sent)
     return :added
   }
 
-  if sent.answers == @learners[at].answers or sent.answers.size < @learners[at].answers.size {
-    return :unchanged
-  }
-
+  if @learners[at].answers.starts_with(sent.answers) { return :unchanged }
+  if not sent.answers.starts_with(@learners[at].answers) { return :conflicting }
   @learners[at].answers = sent.answers
   :updated
+}
+
+// Settles a conflict in favor of the copy that was sent.
+pub fn Roster.replace_answers(edit self, sent: Learner) {
+  claim changes_only(sent.id, old self, self)
+  claim every learner in @learners { learner.id != sent.id or learner.answers == sent.answers }
+
+  at = @index_of(sent.id) else return
+  @learners[at].answers = sent.answers
 }
 
 // Someone always has to be answering, so the only learner gives way to a new one with `spare_id`.

@@ -1,8 +1,10 @@
 // With no server, answers travel from a learner to the designers as plain text.
 import browser
 import uploads
+import widgets/dialog
 import ../parts/announcer { announce }
 import ../parts/copying { CopyButton }
+import ../rules/roster { Learner }
 import ../rules/sheet
 import ../saved
 
@@ -36,8 +38,10 @@ pub view CollectAnswers() {
     announce(message)
   }
 
-  fn collect_pasted() {
-    message = collect(@pasted) catch problem {
+  action collect_pasted() {
+    skip if running
+
+    message = await collect(copy @pasted) catch problem {
       return tell("Nothing was added. {problem.message()}")
     }
 
@@ -51,7 +55,7 @@ pub view CollectAnswers() {
     var messages = List<Text>()
     for file in files {
       text = (await Files.read_text(file)) else ""
-      messages.push(collect(text) catch problem { "{Files.name(file)}: {problem.message()}" })
+      messages.push(await collect(text) catch problem { "{Files.name(file)}: {problem.message()}" })
     }
 
     tell(messages.join(" "))
@@ -76,13 +80,27 @@ pub view CollectAnswers() {
 // Returns a sentence for each learner in the text.
 fn collect(text: Str) -> Text {
   var sentences = List<Text>()
-  for learner in sheet.read(text) {
-    sentences.push(match saved.merge_learner(learner) {
-      :added => "Added {learner.name}, with {learner.answers.size.with_noun("answer", "answers")}."
-      :updated => "Updated {learner.name}."
-      :unchanged => "There’s nothing new from {learner.name}."
-    })
-  }
-
+  for sent in sheet.read(text) { sentences.push(await take_in(sent)) }
   sentences.join(" ")
+}
+
+fn take_in(sent: Learner) -> Text {
+  answers = sent.answers.size.with_noun("answer", "answers")
+  match saved.merge_learner(sent) {
+    :added => "Added {sent.name}, with {answers}."
+    :updated => "Updated {sent.name}."
+    :unchanged => "There’s nothing new from {sent.name}."
+    :conflicting => {
+      is_wanted = await dialog.confirm(
+        "Replace the answers from {sent.name}?",
+        detail: "This copy has {answers}, and disagrees with the one that’s here. That happens if an answer was undone in between. Only one can be kept, so choose the one that was sent last.",
+        accept: "Replace",
+        decline: "Keep what’s here",
+        is_destructive: true,
+      )
+      if not is_wanted { return "Kept the answers from {sent.name} that were here." }
+      saved.replace_answers(sent)
+      "Replaced the answers from {sent.name}."
+    }
+  }
 }

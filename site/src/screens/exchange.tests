@@ -66,14 +66,32 @@ test "every learner in one paste is added, with their own answers" {
   expect tab.texts(css(".roster small")) == [0, 0, 1].map(n => "{n} of 35 questions answered")
 }
 
-test "an old copy doesn't replace an answer that was taken back and corrected" {
-  tab = open_tab("/?screen=learners")
+test "of two copies that disagree, the designer chooses which is kept" {
   corrected = from_ada.replace(": negative y", ": y power z")
+  (choice, outcome, surprises) = each(
+    ("Keep what’s here", "Kept the answers from Ada that were here.", "0"),
+    ("Replace", "Replaced the answers from Ada.", "1"),
+  )
+
+  tab = open_tab("/?screen=learners")
   for text in [corrected, "{from_ada}"] {
     tab.type(field, text)
     tab.click("Add these answers")
   }
 
+  expect tab.is_visible("Replace the answers from Ada?")
+  tab.click(choice)
+  expect heard(tab) == outcome and tab.is_focused("Add these answers")
   tab.visit("/?screen=surprises")
-  expect tab.texts(css(".stats dd")) == ["1", "1", "0"]
+  expect tab.texts(css(".stats dd")) == ["1", "1", surprises]
+}
+
+test "a newer copy can be used even if it's the shorter" {
+  tab = open_tab("/?screen=learners")
+  corrected = from_ada.replace(": negative y", ": y power z")
+  tab.type(field, "{from_ada}not y and z: y and z\n{corrected}")
+  tab.click("Add these answers")
+  tab.click("Replace")
+  expect heard(tab) == "Added Ada, with 2 answers. Replaced the answers from Ada."
+  expect tab.texts(css(".roster small"))[1] == "1 of 35 questions answered"
 }
