@@ -95,3 +95,10 @@ test "a newer copy can be used even if it's the shorter" {
   expect heard(tab) == "Added Ada, with 2 answers. Replaced the answers from Ada."
   expect tab.texts(css(".roster small"))[1] == "1 of 35 questions answered"
 }
+
+test "someone who hasn't renamed themselves isn't announced as the designer's own learner" {
+  tab = open_tab("/?screen=learners")
+  tab.type(field, from_ada.replace("Ada", "Learner 1"))
+  tab.click("Add these answers")
+  expect heard(tab) == "Added Learner 1 (2), with 1 answer."
+}
