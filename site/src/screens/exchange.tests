@@ -102,3 +102,32 @@ test "someone who hasn't renamed themselves isn't announced as the designer's ow
   tab.click("Add these answers")
   expect heard(tab) == "Added Learner 1 (2), with 1 answer."
 }
+
+type Sender = ada | ben
+type Signature = own_name | other_name | default_name
+type Sendings = List<(Sender, Signature, [Bool; 2], Bool)> where it.size <= 6
+
+test "each message about a sheet names its sender's row, and no other" (sendings: Sendings) {
+  tab = open_tab("/?screen=learners")
+  var rows = List<Sender>()
+  for (sender, signature, picks, is_whole) in sendings {
+    name = match signature {
+      :own_name => sender.name
+      :other_name => "ADA"
+      :default_name => "Learner 1"
+    }
+
+    lines = picks.map(is_left => "not y and z: {if is_left { "not y" } else { "y and z" }}\n")
+    answers = lines.first_items(if is_whole { 2 } else { 1 }).join("")
+    tab.type(field, "Answers from: {name}\nLearner number: {Int(sender)}\n{answers}")
+    tab.click("Add these answers")
+    if not rows.has(sender) { rows.push(sender) }
+    listed = tab.texts(css(".roster b"))[1 + (rows.find(sender) else panic("it was just added"))]
+    if tab.count(css("dialog[open]")) > 0 {
+      expect tab.is_visible("Replace the answers from {listed}?")
+      tab.click(if is_whole { "Replace" } else { "Keep what’s here" })
+    }
+
+    expect [",", ".", " that"].any(after => heard(tab).contains(" {listed}{after}"))
+  }
+}
