@@ -85,22 +85,26 @@ fn collect(text: Str) -> Text {
 }
 
 fn take_in(sent: Learner) -> Text {
+  outcome = saved.merge_learner(sent)
+
+  // They may be listed under another name than their sheet's, which may be someone else's.
+  name = saved.learners.first_where(it => it.id == sent.id)?.name else panic("merging lists them")
   answers = sent.answers.size.with_noun("answer", "answers")
-  match saved.merge_learner(sent) {
-    :added => "Added {sent.name}, with {answers}."
-    :updated => "Updated {sent.name}."
-    :unchanged => "There’s nothing new from {sent.name}."
+  match outcome {
+    :added => "Added {name}, with {answers}."
+    :updated => "Updated {name}."
+    :unchanged => "There’s nothing new from {name}."
     :conflicting => {
       is_wanted = await dialog.confirm(
-        "Replace the answers from {sent.name}?",
+        "Replace the answers from {name}?",
         detail: "This copy has {answers}, and disagrees with the one that’s here. That happens if an answer was undone in between. Only one can be kept, so choose the one that was sent last.",
         accept: "Replace",
         decline: "Keep what’s here",
         is_destructive: true,
       )
-      if not is_wanted { return "Kept the answers from {sent.name} that were here." }
+      if not is_wanted { return "Kept the answers from {name} that were here." }
       saved.replace_answers(sent)
-      "Replaced the answers from {sent.name}."
+      "Replaced the answers from {name}."
     }
   }
 }

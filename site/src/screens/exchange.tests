@@ -119,7 +119,7 @@ test "each message about a sheet names its sender's row, and no other" (sendings
 
     lines = picks.map(is_left => "not y and z: {if is_left { "not y" } else { "y and z" }}\n")
     answers = lines.first_items(if is_whole { 2 } else { 1 }).join("")
-    tab.type(field, "Answers from: {name}\nLearner number: {Int(sender)}\n{answers}")
+    tab.paste(field, "Answers from: {name}\nLearner number: {Int(sender)}\n{answers}")
     tab.click("Add these answers")
     if not rows.has(sender) { rows.push(sender) }
     listed = tab.texts(css(".roster b"))[1 + (rows.find(sender) else panic("it was just added"))]
