@@ -74,3 +74,8 @@ test "a damaged sheet is refused by its line" {
     expect read("{header}{line}") fails Problem.not_an_answer(3)
   }
 }
+
+test "a sheet whose first line is damaged isn't skipped as a greeting" {
+  ada = "Here are mine. Answers from: Ada\nLearner number: 7\nnot y plus z: not y\n"
+  expect read("{ada}Answers from: Ben\nLearner number: 8") fails _
+}
