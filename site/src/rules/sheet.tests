@@ -79,3 +79,17 @@ test "a sheet whose first line is damaged isn't skipped as a greeting" {
   ada = "Here are mine. Answers from: Ada\nLearner number: 7\nnot y plus z: not y\n"
   expect read("{ada}Answers from: Ben\nLearner number: 8") fails _
 }
+
+test "whichever lines are damaged, no other answer goes missing" (damage: [(u8, Bool); 2]) {
+  answers = answers_of(table_of(sample), ["(not y) is null", "not y größer z"])
+  learners = List.filled_by(3, id => Learner { id, name: "Ada", answers })
+  var lines = learners.map(write).join("").lines().map(line => "{line}")
+  for (pick, is_lost) in damage {
+    at = Int(pick) % lines.size
+    lines[at] = if is_lost { "" } else { "Hello! {lines[at]}" }
+  }
+
+  found = read(lines.join("\n")) catch _ { return }
+  intact = lines.count(line => answers.any(answer => line == line_for(answer)))
+  expect found.sum(learner => learner.answers.size) == intact
+}
