@@ -9,6 +9,7 @@
 import ./answer { Answer }
 import ./operators { Operator }
 import ./roster { Learner }
+import ./table_text { can_be_in_a_name }
 import ./words
 
 const name_label = "Answers from:"
@@ -31,9 +32,9 @@ fn line_for(answer: Answer) -> Text {
   "{before} y {after}: {chosen}"
 }
 
-pub type Problem = no_sheet | no_number(line: Int) | not_an_answer(line: Int)
+pub type Problem = no_sheet | no_name(line: Int) | no_number(line: Int) | not_an_answer(line: Int)
 
-// Reads one sheet, or several in a row. Any text before the first, such as a greeting, is skipped.
+// Reads one sheet, or several in a row. A greeting before the first is skipped.
 pub fn read(text: Str) -> List<Learner> {
   var learners = List<Learner>(), name: Text? = none, name_line = 0
   for index, whole_line in text.lines() {
@@ -47,6 +48,8 @@ pub fn read(text: Str) -> List<Learner> {
       name_line = index + 1
     } else if edit learners.last() is some(learner) {
       learner.answers.push(answer_in(line) else fail Problem.not_an_answer(index + 1))
+    } else if number_in(line) is not none or answer_in(line) is not none {
+      fail Problem.no_name(index + 1)
     }
   }
 
@@ -71,6 +74,8 @@ fn answer_in(line: Str) -> Answer? {
     none => Operator { name: after, position: :postfix }
   }
 
+  // "Not sure" doesn't repeat the names, so a stray bullet would pass for part of one.
+  if not words.split("{left.name} {right.name}").all(it => can_be_in_a_name(it)) { return none }
   chosen = tidy(reply)
   if chosen == "{before} y" { return Answer { left, right, chosen: :left } }
   if chosen == "y {after}" { return Answer { left, right, chosen: :right } }
@@ -82,6 +87,7 @@ fn tidy(text: Str) -> Text { words.split(text).join(" ") }
 pub fn Problem.message(self) -> Text {
   match self {
     :no_sheet => "There are no answers in that. They begin with a line such as “{name_label} Ada”."
+    :no_name(line) => "Line {line} has to come after a line that begins with “{name_label}”."
     :no_number(line) => "Line {line} has to be followed by the learner’s number."
     :not_an_answer(line) => "Line {line} isn’t an answer."
   }

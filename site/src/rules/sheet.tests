@@ -67,17 +67,24 @@ test "a file may begin with a byte order mark" {
 
 test "a damaged sheet is refused by its line" {
   header = "Answers from: Ada\nLearner number: 7\n"
-  expect read("x plus y times z: x plus y") fails Problem.no_sheet
+  expect read("Hello!") fails Problem.no_sheet
+  expect read("x plus y times z: x plus y") fails Problem.no_name(1)
   expect read("\nAnswers from: Ada") fails Problem.no_number(2)
   expect read("Answers from: Ada\nnot y plus z: not y") fails Problem.no_number(1)
-  for line in ["x plus y times z: x plus", "x plus y times z", "plus: not sure"] {
+  for line in [
+    "x plus y times z: x plus",
+    "x plus y times z",
+    "plus: not sure",
+    "• not y plus z: not sure",
+    "so x plus y times z: not sure",
+  ] {
     expect read("{header}{line}") fails Problem.not_an_answer(3)
   }
 }
 
 test "a sheet whose first line is damaged isn't skipped as a greeting" {
   ada = "Here are mine. Answers from: Ada\nLearner number: 7\nnot y plus z: not y\n"
-  expect read("{ada}Answers from: Ben\nLearner number: 8") fails _
+  expect read("{ada}Answers from: Ben\nLearner number: 8") fails Problem.no_name(2)
 }
 
 test "whichever lines are damaged, no other answer goes missing" (damage: [(u8, Bool); 2]) {
