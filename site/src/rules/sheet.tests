@@ -100,3 +100,9 @@ test "whichever lines are damaged, no other answer goes missing" (damage: [(u8, 
   intact = lines.count(line => answers.any(answer => line == line_for(answer)))
   expect found.sum(learner => learner.answers.size) == intact
 }
+
+test "a sheet may have the invisible spaces of a mail, or of files that were joined" {
+  (ada, ben) = (Learner { id: 1, name: "Ada" }, Learner { id: 2, name: "Ben" })
+  gap = each("\u{a0}\n", ">\u{a0}>\u{a0}", "\u{feff}")
+  expect read("{write(ada)}{gap}{write(ben)}") == [ada, ben]
+}

@@ -12,7 +12,9 @@ pub const max_operators = 60
 // Every question calls its values by these names, so no operator's name may have them.
 const value_names: List<Text> = ["x", "y", "z"]
 
-pub fn can_be_in_a_name(word: Str) -> Bool { not words.is_symbol(word) and not value_names.has(word) }
+pub fn can_be_in_a_name(word: Str) -> Bool {
+  not words.is_symbol(word) and not value_names.has(word)
+}
 
 pub type Flaw =
   | unknown_kind

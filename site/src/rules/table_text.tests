@@ -91,3 +91,17 @@ test "any text is read or refused, without a panic" (text: Text) {
   _ = problem_in(text)
   _ = problem_in("left: {text}")
 }
+
+test "a line's label may have the invisible spaces that its names may" {
+  table = read("\u{a0}Language\u{a0}: Tiny\u{a0}\n\u{a0}left\u{202f}:\u{a0}plus")
+  expect table == read("language: Tiny\nleft: plus")
+}
+
+test "an accent is the same whether it's typed as one character or two" {
+  expect read("left: élevé\nright: e\u{301}leve\u{301}") fails Problem {
+    line: 2,
+    flaw: :name_taken("élevé"),
+  }
+
+  expect read("left: differs =\u{338}") == read("left: differs ≠")
+}

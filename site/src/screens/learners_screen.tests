@@ -64,3 +64,10 @@ test "undo takes back the answer of the learner who's answering, and nobody else
   tab.click("Learners")
   expect tab.texts(css(".roster small")) == [1, 0, 2].map(n => "{n} of 35 questions answered")
 }
+
+test "names that differ only in what can't be seen or heard are told apart" {
+  tab = open_tab("/")
+  for name in ["Zoë", "Zoe\u{308}", "Zoë\u{a0}"] { add_learner(tab, name) }
+  tab.click("Learners")
+  expect tab.texts(css(".roster b")) == ["Learner 1", "Zoë", "Zoe\u{308} (2)", "Zoë (3)"]
+}
