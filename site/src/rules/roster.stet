@@ -178,10 +178,11 @@ pub fn Roster.remove(edit self, id: Int, spare_id: Int) {
 
 // A listener can only tell learners apart by name, so a second Ada becomes "Ada (2)".
 fn free_name(wanted: Str, taken: [Learner]) -> Text {
-  var name: Text = wanted.trim(), number = 1
-  while taken.any(learner => unicode.equals_no_case(learner.name, name)) {
+  keys = Set.of(taken.map(learner => unicode.name_key(learner.name)))
+  var name: Text = unicode.trim(wanted), number = 1
+  while keys.has(unicode.name_key(name)) {
     number += 1
-    name = "{wanted.trim()} ({number})"
+    name = "{unicode.trim(wanted)} ({number})"
   }
 
   name

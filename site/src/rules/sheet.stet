@@ -6,6 +6,7 @@
 //     not y equals z: not sure
 //
 // No operator's name has x, y or z in it, so a sheet can be read without its table.
+import unicode
 import ./answer { Answer }
 import ./operators { Operator }
 import ./roster { Learner }
@@ -38,13 +39,15 @@ pub type Problem = no_sheet | no_name(line: Int) | no_number(line: Int) | not_an
 pub fn read(text: Str) -> List<Learner> {
   var learners = List<Learner>(), name: Text? = none, name_line = 0
   for index, whole_line in text.lines() {
-    line = whole_line.trim_start_chars(ascii_set("> \t")).trim()  // A mail may have quoted it.
+    // A mail may have quoted it.
+    (_, unquoted) = unicode.split_prefix_where(whole_line, it => it == '>' or it.is_space())
+    line = unicode.trim(unquoted)
     if line.is_empty() { continue }
     if name.take() is some(named) {
       id = number_in(line) else fail Problem.no_number(name_line)
       learners.push(Learner { id, name: named })
     } else if line.strip_prefix(name_label) is some(rest) {
-      name = if rest.is_blank() { "Learner" } else { rest.trim() }
+      name = if rest.is_blank() { "Learner" } else { unicode.trim(rest) }
       name_line = index + 1
     } else if edit learners.last() is some(learner) {
       learner.answers.push(answer_in(line) else fail Problem.not_an_answer(index + 1))
@@ -58,7 +61,7 @@ pub fn read(text: Str) -> List<Learner> {
   learners
 }
 
-fn number_in(line: Str) -> Int? { (try line.strip_prefix(number_label)).trim().to_int() }
+fn number_in(line: Str) -> Int? { unicode.trim(try line.strip_prefix(number_label)).to_int() }
 
 fn answer_in(line: Str) -> Answer? {
   (asked, some(reply)) = line.cut(':') else return none

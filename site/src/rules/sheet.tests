@@ -55,7 +55,8 @@ test "sheets read back whatever the operators are called" (names: [[u8; 2]; 3], 
 }
 
 test "a sheet reads back whatever its learner is called" (typed: Text) {
-  name = typed.replace("\n", "").replace("\r", "").trim()  // A field for a name has one line.
+  // A field for a name has one line, and the roster trims it.
+  name = unicode.trim(typed.replace("\n", "").replace("\r", ""))
   if name.is_blank() { return }
   expect read(write(Learner { id: 1, name })) == [Learner { id: 1, name }]
 }

@@ -3,6 +3,7 @@
 //     language: Sprout
 //     prefix: negative -
 //     left: times *, divided by /
+import unicode
 import ./operators { Entry, Kind, Table }
 import ./words
 
@@ -38,8 +39,9 @@ pub fn read(text: Str) -> Table {
   for index, line in text.lines() {
     if words.split(line).is_empty() { continue }
     (label, rest) = line.cut(':')
-    if label.trim().lower_ascii() == "language" {
-      if rest is some(name) and not name.is_blank() { table.rename(name.trim()) }
+    if unicode.name_key(label) == "language" {
+      name = unicode.trim(rest else "")
+      if not name.is_empty() { table.rename(name) }
       continue
     }
 
@@ -72,7 +74,7 @@ fn add_level(edit table: Table, level: Int, label: Str, operators: Str) {
 }
 
 fn read_kind(label: Str) -> Kind {
-  word = label.trim().lower_ascii()
+  word = unicode.name_key(label)
   if word is "none" | "nonassoc" | "infix" { fail Flaw.no_direction }
   Kind.from_name(word) else fail Flaw.unknown_kind
 }

@@ -1,10 +1,11 @@
 // Splitting typed text into words and symbols, and joining words into a sentence.
 import unicode
 
-// Splits "-Total**2" into "-", "total", "**" and "2".
+// Splits "-Total**2" into "-", "total", "**" and "2". An accent comes out the same however it was
+// typed.
 pub fn split(text: Str) -> List<Text> {
   var spaced = "", was_symbol = false
-  for letter in unicode.lower(text).chars {
+  for letter in unicode.nfc(unicode.lower(text)).chars {
     if is_symbol_char(letter) != was_symbol { spaced.add(" ") }
     was_symbol = is_symbol_char(letter)
     if is_gap(letter) { spaced.add(" ") } else { spaced.push_char(letter) }
