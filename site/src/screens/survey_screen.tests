@@ -121,3 +121,11 @@ test "undo leaves alone an answer about operators that the table no longer has" 
   tab.store(:local, "table", `"left: plus"`)
   expect text_of(tab, "h2") == "That’s every question"
 }
+
+test "R repeats and U undoes, even beside operators with those names" {
+  tab = open_with("right: u, r")
+  tab.press("3")
+  type_reply(tab, "u")
+  type_reply(tab, "r")
+  expect heard(tab).starts_with("Question 1 of 4.")
+}
