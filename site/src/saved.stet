@@ -63,4 +63,6 @@ pub fn remove_learner(id: Int) {
 
 pub fn merge_learner(sent: Learner) -> Merge { @roster_slot.change(roster => roster.merge(sent)) }
 
-pub fn replace_answers(sent: Learner) { @roster_slot.change(roster => roster.replace_answers(sent)) }
+pub fn replace_answers(sent: Learner) {
+  @roster_slot.change(roster => roster.replace_answers(sent))
+}

@@ -6,6 +6,16 @@ pub type Reply = choose(Side?) | repeat | undo
 
 // A side is picked by its number, by its words or by its operator's name.
 pub fn read(question: Question, typed: Str) -> Reply? {
+  // Each key that the page tells of does the same thing, whatever the operators are called.
+  claim match words.split(typed).join(" ") {
+    "1" => result == some(:choose(:left))
+    "2" => result == some(:choose(:right))
+    "3" => result == some(:choose(none))
+    "r" => result == some(:repeat)
+    "u" => result == some(:undo)
+    else => true
+  }
+
   text = words.split(typed).join(" ")
   if text is not "1" | "2" | "3" and named_side(question, text) is some(side) {
     return :choose(side)
