@@ -17,7 +17,7 @@ pub fn read(question: Question, typed: Str) -> Reply? {
   }
 
   text = words.split(typed).join(" ")
-  if text is not "1" | "2" | "3" and named_side(question, text) is some(side) {
+  if text is not "1" | "2" | "3" | "r" | "u" and named_side(question, text) is some(side) {
     return :choose(side)
   }
 

@@ -24,7 +24,7 @@ test "what doesn't pick one side isn't taken for an answer" {
   expect reply_to("x plus y plus z", "") == some(:repeat)
 }
 
-test "an operator's name comes before a command" {
+test "an operator's name comes before a command's whole word" {
   expect reply_to("x plus y repeat z", "repeat") == some(:choose(:right))
   expect reply_to("x plus y plus z", "repeat") == some(:repeat)
 }
