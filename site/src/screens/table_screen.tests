@@ -73,3 +73,17 @@ test "a saved table that can't be read gives way to the first preset" {
   tab = open_with("nonsense")
   expect text_of(tab, "h2") == "Question 1 of 35"
 }
+
+test "a table that the browser has no room for isn't called saved, and its typing is kept" {
+  tab = open_tab("/?screen=table")
+  tab.type(field, "language: Mine\nleft: plus")
+  tab.set_storage_full(true)
+  tab.click("Save table")
+  expect heard(tab).starts_with("Not saved.") and tab.is_visible("In use: Mine")
+
+  // A real browser would have had room to erase the typing.
+  tab.set_storage_full(false)
+  tab.type(field, "language: Mine\nleft: plus")
+  tab.reload()
+  expect tab.value(field) == "language: Mine\nleft: plus"
+}
