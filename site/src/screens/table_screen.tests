@@ -1,3 +1,4 @@
+import json
 import test_tabs { css, open_tab }
 import ../helpers { answer_survey, heard, open_with, text_of }
 
@@ -86,4 +87,32 @@ test "a table that the browser has no room for isn't called saved, and its typin
   tab.type(field, "language: Mine\nleft: plus")
   tab.reload()
   expect tab.value(field) == "language: Mine\nleft: plus"
+}
+
+type Step = write(Bool) | save | fill_storage(Bool) | reload
+type Steps = List<Step> where it.size <= 10
+
+test "the page says that a table is saved only if the browser has it" (steps: Steps) {
+  tab = open_with("left: a")
+  tab.click("Table")
+  var is_full = false
+  for step in steps {
+    match step {
+      :write(is_first) => tab.type(field, if is_first { "left: a" } else { "left: b" })
+      :save => tab.click("Save table")
+      :fill_storage(fills) => {
+        tab.set_storage_full(fills)
+        is_full = fills
+      }
+      :reload => tab.reload()
+    }
+
+    is_stored = tab.stored(:local, "table") == json.quote(tab.value(field))
+    expect is_stored or tab.count(css(".badge", text: "Not saved")) == 1
+    if step == :save {
+      expect is_stored or is_full
+      expect heard(tab).starts_with("Saved.") == (tab.count(css(".badge")) == 0)
+      expect heard(tab).starts_with("Saved.") or is_full
+    }
+  }
 }
