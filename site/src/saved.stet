@@ -18,6 +18,9 @@ pub live table = table_or_default(@table_slot.value)
 pub live learners = @roster_slot.value.learners
 pub live learner = @roster_slot.value.current()
 
+// A table that the browser had no room for is still used, until the page is closed.
+pub live is_table_stored = not @table_slot.has_failed
+
 fn table_or_default(text: Str) -> Table {
   table_text.read(text) catch _ {
     table_text.read(Preset.sprout.text) catch _ { panic("a preset is a valid table") }

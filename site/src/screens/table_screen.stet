@@ -33,15 +33,22 @@ pub view TableScreen() {
 view Editor() {
   var complaint = ""
 
-  fn type_in(typed: Text?) {
-    @draft.set(if typed == saved.table_source { none } else { typed })
+  // The draft only goes once the browser has the same text as its table.
+  fn type_in(typed: Str) {
+    @draft.set(if typed == saved.table_source and saved.is_table_stored { none } else { typed })
     @complaint = ""
   }
 
   fn save() {
     saved.set_table(@text) catch problem { return complain(problem) }
-    type_in(none)
-    announce("Saved. {saved.table.language} has {summary()}.")
+    type_in(saved.table_source)
+    if saved.is_table_stored {
+      return announce("Saved. {saved.table.language} has {summary()}.")
+    }
+
+    announce(
+      "Not saved. This browser couldn’t store the table. It’s in use until the page is closed, so keep a copy."
+    )
   }
 
   // The caret goes to the line that's wrong, which a listener can't find at a glance.
@@ -54,7 +61,7 @@ view Editor() {
   }
 
   fn discard() {
-    type_in(none)
+    type_in(saved.table_source)
     announce("The field has the saved table again.")
     Window.focus("table-text")
   }
@@ -93,6 +100,8 @@ view Editor() {
         <button class="primary">"Save table"</button>
         if @is_changed {
           <button type="button" on.click={discard()}>"Discard changes"</button>
+        }
+        if @is_changed or not saved.is_table_stored {
           <span class="badge warning">"Not saved"</span>
         }
       </div>
