@@ -116,3 +116,11 @@ test "the page says that a table is saved only if the browser has it" (steps: St
     }
   }
 }
+
+test "a preset asks before it takes the place of a designer's saved table" {
+  tab = open_with("language: Mine\nleft: plus")
+  tab.click("Table")
+  tab.click("C")
+  tab.click("Cancel")
+  expect tab.value(field) == "language: Mine\nleft: plus"
+}
