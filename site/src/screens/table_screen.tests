@@ -124,3 +124,17 @@ test "a preset asks before it takes the place of a designer's saved table" {
   tab.click("Cancel")
   expect tab.value(field) == "language: Mine\nleft: plus"
 }
+
+test "no single button puts a designer's own table out of the field without asking" {
+  (saved_text, typed) = (each(Preset.c.text, "left: saved"), each("", "left: typed"))
+  tab = open_with(saved_text)
+  tab.click("Table")
+  if not typed.is_empty() { tab.type(field, typed) }
+  before = tab.value(field)
+  for label in tab.texts(css("main button")).filter(it => it != "Discard changes").reversed() {
+    tab.click(label)
+    is_asked = tab.count(css("dialog[open]")) == 1
+    if is_asked { tab.press("escape") }
+    if before == Preset.c.text { expect not is_asked } else { expect tab.value(field) == before }
+  }
+}
