@@ -69,9 +69,17 @@ view Editor() {
   action start_from(preset: Preset) {
     skip if running
 
-    has_own_typing = @is_changed and not Preset.all.any(other => other.text == @text)
-    if has_own_typing
-        and not await dialog.confirm("Replace what you’ve typed?", accept: "Replace") {
+    is_own_work = not Preset.all.any(other => other.text == @text)
+    (question, detail) = if @is_changed {
+      ("Replace what you’ve typed?", "")
+    } else {
+      (
+        "Replace your table?",
+        "Only one table is kept, so yours will be gone once you save this one.",
+      )
+    }
+
+    if is_own_work and not await dialog.confirm(question, detail: detail, accept: "Replace") {
       return
     }
 
