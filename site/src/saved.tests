@@ -83,3 +83,28 @@ test "a tab that's behind answers for the learner that it shows, and loses nobod
   from_ada = give(behind, :one) else panic("Ada has a question")
   expect sheet_lines(behind, "Ada") == [from_ada] and sheet_lines(behind, "Ben") == [from_ben]
 }
+
+// A tab that last heard from `other` before `change`, and shows `screen`.
+fn left_behind(other: BrowserTab, screen: Str, change: fn()) -> BrowserTab {
+  behind = open_tab("/?screen={screen}", browser: "frozen")
+  for key in ["table", "learners"] { behind.store(:local, key, other.stored(:local, key)) }
+  change()
+  behind.store(:local, "learners", other.stored(:local, "learners"), is_heard: false)
+  behind
+}
+
+test "a tab that's behind can't drill a question whose first answer has been taken back" {
+  other = open_with("prefix: not\npostfix: squared")
+  other.press("2")
+  behind = left_behind(other, "drill", () => other.press("u"))
+  behind.press("1")
+  expect behind.stored(:local, "learners") == other.stored(:local, "learners")
+}
+
+test "a tab that's behind can't give a second first answer" {
+  other = open_with("prefix: not\npostfix: squared")
+  helpers.add_learner(other, "Ada")
+  behind = left_behind(other, "questions", () => other.press("2"))
+  behind.press("1")
+  expect behind.stored(:local, "learners") == other.stored(:local, "learners")
+}
