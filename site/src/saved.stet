@@ -4,7 +4,7 @@ import ./rules/answer { Answer }
 import ./rules/operators { Table }
 import ./rules/presets { Preset }
 import ./rules/question { Question, Side }
-import ./rules/roster { Learner, Merge, Roster }
+import ./rules/roster { Learner, Merge, Roster, Stage }
 import ./rules/table_text
 
 // The two are saved apart, so that a table that can't be read doesn't cost anyone their answers.
@@ -35,9 +35,9 @@ pub fn set_table(text: Str) {
 
 fn new_id() -> Int { Random.below(1_000_000_000_000) }
 
-pub fn record(question: Question, chosen: Side?) {
+pub fn record(question: Question, chosen: Side?, stage: Stage) {
   id = @learner.id
-  @roster_slot.change(roster => roster.record(id, Answer.to(question, chosen)))
+  @roster_slot.change(roster => roster.record(id, Answer.to(question, chosen), stage))
 }
 
 // Returns false if there's none that can be taken back.

@@ -47,7 +47,17 @@ spec fn changes_only(id: Int, before: Roster, after: Roster) -> Bool {
     }
 }
 
-pub fn Roster.record(edit self, id: Int, answer: Answer) {
+pub type Stage = survey | drill
+
+pub fn Roster.record(edit self, id: Int, answer: Answer, stage: Stage) {
+  // A first answer to a question is from the survey, and any other is from the drill.
+  claim every at, learner in old @learners {
+    if @learners[at].answers != learner.answers {
+      (stage == :drill)
+        == learner.answers.any(it => it.left == answer.left and it.right == answer.right)
+    }
+  }
+
   // An answer goes to the learner who gave it, and to nobody else.
   claim changes_only(id, old self, self)
   claim every at, learner in old @learners {

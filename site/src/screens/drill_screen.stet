@@ -50,7 +50,7 @@ pub view DrillScreen() {
   fn choose(side: Side?, was_typed: Bool) {
     if @feedback is not none { return }
     asked = @question else return
-    saved.record(asked, side)
+    saved.record(asked, side, :drill)
     given = Feedback { question: asked, chosen: side, was_typed }
     announce(given.spoken())
     @feedback = given

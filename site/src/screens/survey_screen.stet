@@ -35,7 +35,7 @@ fn handle(reply: Reply) {
 
 fn choose(side: Side?) {
   asked = @question else return
-  saved.record(asked, side)
+  saved.record(asked, side, :survey)
   announce(@spoken)
   if @question is none { Window.focus("question-heading") }
 }
