@@ -35,7 +35,8 @@ pub fn set_table(text: Str) {
 
 fn new_id() -> Int { Random.below(1_000_000_000_000) }
 
-pub fn record(question: Question, chosen: Side?, stage: Stage) {
+// Returns false if another tab has made the question out of date.
+pub fn record(question: Question, chosen: Side?, stage: Stage) -> Bool {
   id = @learner.id
   @roster_slot.change(roster => roster.record(id, Answer.to(question, chosen), stage))
 }

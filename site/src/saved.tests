@@ -1,5 +1,6 @@
 import test_tabs { BrowserTab, css, open_tab }
-import ./helpers { asked, open_with }
+import ./helpers { asked, heard, open_with }
+import ./parts/asking { out_of_date }
 
 with test_tabs
 
@@ -99,6 +100,7 @@ test "a tab that's behind can't drill a question whose first answer has been tak
   behind = left_behind(other, "drill", () => other.press("u"))
   behind.press("1")
   expect behind.stored(:local, "learners") == other.stored(:local, "learners")
+  expect heard(behind) == "{out_of_date} Nothing left to drill."
 }
 
 test "a tab that's behind can't give a second first answer" {
@@ -107,4 +109,5 @@ test "a tab that's behind can't give a second first answer" {
   behind = left_behind(other, "questions", () => other.press("2"))
   behind.press("1")
   expect behind.stored(:local, "learners") == other.stored(:local, "learners")
+  expect heard(behind) == "{out_of_date} That’s every question."
 }

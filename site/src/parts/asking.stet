@@ -11,6 +11,8 @@ pub fn prompt(question: Question) -> Text {
   "{question.spoken()}. Which is first? 1: {question.part(:left)}. 2: {question.part(:right)}."
 }
 
+pub const out_of_date = "Another tab has changed these answers, so that one wasn’t counted."
+
 var listener = shortcuts.Listener()
 
 // A key that's held down counts once, or it would answer questions that haven't been heard.

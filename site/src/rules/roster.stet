@@ -49,24 +49,28 @@ spec fn changes_only(id: Int, before: Roster, after: Roster) -> Bool {
 
 pub type Stage = survey | drill
 
-pub fn Roster.record(edit self, id: Int, answer: Answer, stage: Stage) {
+// Returns false, and records nothing, if another tab has since answered the survey's question, undone
+// the answer that's being drilled, or deleted the learner.
+pub fn Roster.record(edit self, id: Int, answer: Answer, stage: Stage) -> Bool {
   // A first answer to a question is from the survey, and any other is from the drill.
-  claim every at, learner in old @learners {
-    if @learners[at].answers != learner.answers {
-      (stage == :drill)
+  claim result == any learner in old @learners {
+    learner.id == id
+      and (stage == :drill)
         == learner.answers.any(it => it.left == answer.left and it.right == answer.right)
-    }
   }
 
   // An answer goes to the learner who gave it, and to nobody else.
   claim changes_only(id, old self, self)
   claim every at, learner in old @learners {
     @learners[at].answers
-      == if learner.id == id { learner.answers + [answer] } else { learner.answers }
+      == if result and learner.id == id { learner.answers + [answer] } else { learner.answers }
   }
 
-  at = @index_of(id) else return
+  at = @index_of(id) else return false
+  was_asked = @learners[at].answers.any(it => it.left == answer.left and it.right == answer.right)
+  if was_asked != (stage == :drill) { return false }
   @learners[at].answers.push(answer)
+  true
 }
 
 // Only a first answer to its question can be taken back, since any other is from the drill. That's

@@ -1,7 +1,7 @@
 // The drill. Feedback on an answer stays until the learner moves on.
 import icons { Icon }
 import ../parts/announcer { ReadAloudSwitch, announce }
-import ../parts/asking { Choices, ReplyField, prompt, reply_for_key }
+import ../parts/asking { Choices, ReplyField, out_of_date, prompt, reply_for_key }
 import ../parts/figure { Figure }
 import ../parts/screen { Screen }
 import ../rules/drill
@@ -50,7 +50,7 @@ pub view DrillScreen() {
   fn choose(side: Side?, was_typed: Bool) {
     if @feedback is not none { return }
     asked = @question else return
-    saved.record(asked, side, :drill)
+    if not saved.record(asked, side, :drill) { return announce("{out_of_date} {@spoken}") }
     given = Feedback { question: asked, chosen: side, was_typed }
     announce(given.spoken())
     @feedback = given

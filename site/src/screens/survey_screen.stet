@@ -1,6 +1,6 @@
 // The first screen, which asks what the learner expects.
 import ../parts/announcer { ReadAloudSwitch, announce }
-import ../parts/asking { Choices, ReplyField, prompt, reply_for_key }
+import ../parts/asking { Choices, ReplyField, out_of_date, prompt, reply_for_key }
 import ../parts/figure { Figure }
 import ../parts/screen { Screen }
 import ../rules/presets { Preset }
@@ -35,8 +35,8 @@ fn handle(reply: Reply) {
 
 fn choose(side: Side?) {
   asked = @question else return
-  saved.record(asked, side, :survey)
-  announce(@spoken)
+  is_counted = saved.record(asked, side, :survey)
+  announce(if is_counted { @spoken } else { "{out_of_date} {@spoken}" })
   if @question is none { Window.focus("question-heading") }
 }
 
