@@ -1,4 +1,4 @@
-import test_tabs { open_tab }
+import test_tabs { css, open_tab }
 import ../helpers { heard }
 
 data FakeVoice {}
@@ -28,4 +28,17 @@ test "an announcement doesn't linger on the next screen" with test_tabs {
   expect heard(tab).starts_with("Question 2")
   tab.click("Ranking")
   expect heard(tab) == ""
+}
+
+// A screen reader only says a new element. The pointer shows that it's new, by no longer being on
+// it.
+// Chromium's pointer can't reach it, so this one can't be run with --browser.
+test "the same words are announced again" with test_tabs {
+  tab = open_tab("/")
+  tab.press("r")
+  tab.hover(css("#announcer p"))
+  (words, hovered) = (heard(tab), css("#announcer p:hover"))
+  expect tab.count(hovered) == 1
+  tab.press("r")
+  expect heard(tab) == words and tab.count(hovered) == 0
 }
