@@ -41,7 +41,7 @@ pub view CollectAnswers() {
   action collect_pasted() {
     skip if running
 
-    message = await collect(copy @pasted) catch problem {
+    message = await collect(copy @pasted, source: "The pasted copy") catch problem {
       return tell("Nothing was added. {problem.message()}")
     }
 
@@ -55,7 +55,12 @@ pub view CollectAnswers() {
     var messages = List<Text>()
     for file in files {
       text = (await Files.read_text(file)) else ""
-      messages.push(await collect(text) catch problem { "{Files.name(file)}: {problem.message()}" })
+      name = Files.name(file)
+      message = await collect(text, source: "The copy in {name}") catch problem {
+        "{name}: {problem.message()}"
+      }
+
+      messages.push(message)
     }
 
     tell(messages.join(" "))
@@ -63,28 +68,30 @@ pub view CollectAnswers() {
 
   <section aria-labelledby="collect-heading">
     <h2 id="collect-heading">"Add answers that were sent to you"</h2>
-    <form on.submit={collect_pasted()}>
-      <label for="sheets">"Paste one learner’s answers, or several"</label>
-      <textarea id="sheets" rows="3" spellcheck="false" value={edit @pasted}></textarea>
-      <div class="row">
-        <button>"Add these answers"</button>
-        <uploads.FileButton accept=".txt,text/plain" on.files={collect_files(value)}>
-          "Open files"
-        </uploads.FileButton>
-      </div>
-    </form>
+    <uploads.DropZone on.files={collect_files(value)}>
+      <form on.submit={collect_pasted()}>
+        <label for="sheets">"Paste one learner’s answers, or several"</label>
+        <textarea id="sheets" rows="3" spellcheck="false" value={edit @pasted}></textarea>
+        <div class="row">
+          <button>"Add these answers"</button>
+          <uploads.FileButton accept=".txt,text/plain" on.files={collect_files(value)}>
+            "Open files"
+          </uploads.FileButton>
+        </div>
+      </form>
+    </uploads.DropZone>
     if not @outcome.is_empty() { <p id="collected" class="alert">{@outcome}</p> }
   </section>
 }
 
 // Returns a sentence for each learner in the text.
-fn collect(text: Str) -> Text {
+fn collect(text: Str, source: Str) -> Text {
   var sentences = List<Text>()
-  for sent in sheet.read(text) { sentences.push(await take_in(sent)) }
+  for sent in sheet.read(text) { sentences.push(await take_in(sent, source)) }
   sentences.join(" ")
 }
 
-fn take_in(sent: Learner) -> Text {
+fn take_in(sent: Learner, source: Str) -> Text {
   outcome = saved.merge_learner(sent)
 
   // They may be listed under another name than their sheet's, which may be someone else's.
@@ -97,7 +104,7 @@ fn take_in(sent: Learner) -> Text {
     :conflicting => {
       is_wanted = await dialog.confirm(
         "Replace the answers from {name}?",
-        detail: "This copy has {answers}, and disagrees with the one that’s here. That happens if an answer was undone in between. Only one can be kept, so choose the one that was sent last.",
+        detail: "{source} has {answers}, and disagrees with the one that’s here. That happens if an answer was undone in between. Only one can be kept, so choose the one that was sent last.",
         accept: "Replace",
         decline: "Keep what’s here",
         is_destructive: true,

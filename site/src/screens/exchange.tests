@@ -131,3 +131,21 @@ test "each message about a sheet names its sender's row, and no other" (sendings
     expect [",", ".", " that"].any(after => heard(tab).contains(" {listed}{after}"))
   }
 }
+
+test "every file is read, past a bad one, and each conflict needs its own yes" {
+  tab = open_tab("/?screen=learners")
+  from_ben = from_ada.replace("Ada", "Ben").replace("7", "8")
+  tab.type(field, from_ada + from_ben)
+  tab.click("Add these answers")
+  tab.add_file("ada.txt", "text/plain", from_ada.replace(": negative y", ": y power z").bytes)
+  tab.add_file("note.txt", "text/plain", "{from_ben}Cheers".bytes)
+  tab.add_file("ben.txt", "text/plain", from_ben.replace(": negative y", ": y power z").bytes)
+  tab.drop_files(css(".drop-zone"), ["ada.txt", "note.txt", "ben.txt"])
+  expect tab.has_text(css("dialog"), "The copy in ada.txt has 1 answer,")
+  tab.click("Replace")
+  tab.press("escape")
+  expect heard(tab)
+    == "Replaced the answers from Ada. note.txt: Line 4 isn’t an answer. Kept the answers from Ben that were here."
+  tab.click("Surprises")
+  expect text_of(tab, ".tally p") == "Surprised 1 of 2 learners asked."
+}
