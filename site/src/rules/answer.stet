@@ -41,6 +41,15 @@ pub fn choices_for(answers: [Answer], question: Question) -> List<Side?> {
   answers.filter(answer => answer.is_to(question)).map(answer => answer.chosen)
 }
 
+// The drill's claims count back along those choices, so none may be skipped or out of its place.
+pub proof fn each_answer_adds_its_choice(answers: [Answer], question: Question) {
+  claim choices_for(answers, question) == match answers.last() {
+    none => []
+    some(last) => choices_for(answers[..answers.size - 1], question)
+      + if last.is_to(question) { [last.chosen] } else { [] }
+  }
+}
+
 pub fn is_answered(answers: [Answer], question: Question) -> Bool {
   claim result == any answer in answers { answer.is_to(question) }
 

@@ -49,8 +49,8 @@ spec fn changes_only(id: Int, before: Roster, after: Roster) -> Bool {
 
 pub type Stage = survey | drill
 
-// Returns false, and records nothing, if another tab has since answered the survey's question, undone
-// the answer that's being drilled, or deleted the learner.
+// Returns false, and records nothing, if another tab has since answered the survey's question,
+// undone the answer that's being drilled, or deleted the learner.
 pub fn Roster.record(edit self, id: Int, answer: Answer, stage: Stage) -> Bool {
   // A first answer to a question is from the survey, and any other is from the drill.
   claim result == any learner in old @learners {
