@@ -1,5 +1,5 @@
-import test_tabs { css, open_tab, wait }
-import ../helpers { asked, open_with, text_of }
+import test_tabs { BrowserTab, css, open_tab, wait }
+import ../helpers { answer_survey, asked, open_with, text_of }
 
 with test_tabs
 
@@ -39,4 +39,66 @@ test "a damaged link says so" {
   expect text_of(tab, "h1") == "That link is damaged"
   tab.click("Go on without it")
   expect text_of(tab, "h2") == "Question 1 of 35"
+}
+
+fn follow(tab: BrowserTab, link: Str) {
+  tab.visit(link)
+  tab.click("Start the questions")
+}
+
+fn copy_sheet(tab: BrowserTab) -> List<Text> {
+  tab.click("Copy my answers")
+  (tab.copied() else "").lines().map(line => "{line}")
+}
+
+test "a link to another language starts a learner afresh, and one to a revised table doesn't" {
+  set_time_limit(120s)
+  tab = open_tab("/")
+  answer_survey(tab, [])
+  tab.click("Learners")
+  about_sprout = copy_sheet(tab)
+  follow(tab, link_to(Preset.c.text))
+  expect text_of(tab, "h2") == "Question 1 of 72"
+  first = asked(tab)
+  tab.press("3")
+  tab.click("Learners")
+  expect tab.texts(css(".roster b")) == ["Learner 1", "Learner 1 (2)"]
+  expect tab.is_visible("Answering now: Learner 1 (2)")
+  about_c = copy_sheet(tab)
+  expect about_c[2..] == ["{first}: not sure"] and about_c[1] != about_sprout[1]
+
+  revised = Preset.c.text
+    .replace("language: C", "language: c")
+    .replace("left: and &&\nleft: or ||", "left: or ||\nleft: and &&")
+  follow(tab, link_to(revised))
+  expect text_of(tab, "h2") == "Question 2 of 72"
+  tab.click("Learners")
+  expect tab.count(css(".roster li")) == 2
+  tab.click("Switch to Learner 1")
+  expect copy_sheet(tab) == about_sprout and about_sprout.size == 2 + 35
+}
+
+test "a link adds no learner for someone who has no answers" {
+  tab = open_tab("/")
+  follow(tab, link_to(Preset.c.text))
+  tab.click("Learners")
+  expect tab.texts(css(".roster b")) == ["Learner 1"]
+}
+
+test "a tab that hasn't heard of a learner's answers still starts them afresh" {
+  other = open_tab("/", browser: "elsewhere")
+  other.press("1")
+  behind = open_tab(link_to(Preset.c.text))
+  behind.store(:local, "learners", other.stored(:local, "learners"), is_heard: false)
+  behind.click("Start the questions")
+  expect text_of(behind, ".who") == "C · Learner 1 (2)"
+}
+
+test "a tab that hasn't heard of the saved table still compares the link with it" {
+  behind = open_with("language: One\nleft: plus")
+  behind.press("1")
+  behind.visit(link_to("language: One\nright: plus"))
+  behind.store(:local, "table", `"language: Two\nleft: plus"`, is_heard: false)
+  behind.click("Start the questions")
+  expect text_of(behind, ".who") == "One · Learner 1 (2)"
 }
