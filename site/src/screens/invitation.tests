@@ -102,3 +102,71 @@ test "a tab that hasn't heard of the saved table still compares the link with it
   behind.click("Start the questions")
   expect text_of(behind, ".who") == "One · Learner 1 (2)"
 }
+
+// Each table has four questions, so they last through the longest run of changes.
+table Language | spelling: Str | other_spelling: Str {
+  c            | "C"           | "c"
+  sharp        | "C#"          | "c#"
+  elan         | "Élan"        | "éLAN"
+}
+
+fn source_of(language: Language, is_revised: Bool) -> Text {
+  if is_revised {
+    "language: {language.other_spelling}\nright: plus\nleft: {language.name}"
+  } else {
+    "language: {language.spelling}\nleft: {language.name}\nleft: plus"
+  }
+}
+
+type Change = follow(Language, Bool) | save(Language) | switch_to_first
+type Changes = List<(Bool, Change)> where it.size <= 4
+
+test "links never mix up two languages' answers, or lose any" (changes: Changes) {
+  set_time_limit(120s)
+  tab = open_with(source_of(:c, false))
+  var language = Language.c, sheets: List<List<Text>> = [[]], current = 0
+  for (answers_first, change) in changes {
+    if answers_first {
+      tab.click("Questions")
+      sheets[current].push("{asked(tab)}: not sure")
+      tab.press_in(css("h1"), "3")
+    }
+
+    match change {
+      :follow(other, is_revised) => {
+        tab.visit("/#table={table_link.pack(source_of(other, is_revised))}")
+        is_afresh = other != language and not sheets[current].is_empty()
+        expect tab.screen().contains("afresh") == is_afresh
+        tab.click("Start the questions")
+        language = other
+        if is_afresh {
+          current = sheets.size
+          sheets.push([])
+        }
+      }
+      :save(other) => {
+        tab.click("Table")
+        tab.type(css("#table-text"), source_of(other, false))
+        tab.click("Save table")
+        language = other
+      }
+      :switch_to_first => {
+        tab.click("Learners")
+        if current != 0 { tab.click("Switch to Learner 1") }
+        current = 0
+      }
+    }
+  }
+
+  tab.visit("/?screen=learners")
+  names = tab.texts(css(".roster b"))
+  expect names.size == sheets.size and tab.is_visible("Answering now: {names[current]}")
+  for at, name in names {
+    if tab.is_visible("Switch to {name}") { tab.click("Switch to {name}") }
+    if sheets[at].is_empty() {
+      expect tab.is_visible("{name} has no answers to send yet.")
+    } else {
+      expect copy_sheet(tab)[2..] == sheets[at]
+    }
+  }
+}
