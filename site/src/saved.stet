@@ -33,6 +33,18 @@ pub fn set_table(text: Str) {
   @table_slot.set(text)
 }
 
+// Takes the table from a link. Answers about another language mustn't count for it.
+pub fn accept_table(text: Str) {
+  offered = table_text.read(text)
+  @table_slot.read_again()
+  if not offered.is_same_language(@table) {
+    id = new_id()
+    @roster_slot.change(roster => roster.start_afresh(id))
+  }
+
+  @table_slot.set(text)
+}
+
 fn new_id() -> Int { Random.below(1_000_000_000_000) }
 
 // Returns false if another tab has made the question out of date.

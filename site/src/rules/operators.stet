@@ -1,5 +1,6 @@
 // A language's operators, and the table that says which of two goes first.
 import json { Json }
+import unicode
 
 // Where an operator stands: before its value, between two values, or after its value.
 pub type Position = prefix | infix | postfix
@@ -53,6 +54,11 @@ fn can_share_a_table(a: Entry, b: Entry) -> Bool {
 pub fn Table.new(language: Str) -> Table { Table { language, entries: [] } }
 
 pub fn Table.rename(edit self, language: Str) { @language = language }
+
+// Only a name tells one language from another, so a table with the same name is a revision.
+pub fn Table.is_same_language(self, other: Table) -> Bool {
+  unicode.name_key(@language) == unicode.name_key(other.language)
+}
 
 // Returns false, and adds nothing, if the name is taken or the level holds another kind.
 pub fn Table.add(edit self, entry: Entry) -> Bool {

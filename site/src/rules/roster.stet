@@ -129,6 +129,22 @@ pub fn Roster.add(edit self, learner: Learner) {
   @learners.push(Learner { ..learner, name })
 }
 
+// The learner who's answering gives way to a namesake with no answers, unless they have none.
+pub fn Roster.start_afresh(edit self, new_id: Int) {
+  claim (old @learners).is_prefix_of(@learners)
+  claim if old @current().answers.is_empty() {
+    identical(self, old self)
+  } else if not (old @learners).any(it => it.id == new_id) {
+    @learners.size == old @learners.size + 1
+      and @current().id == new_id
+      and @current().answers.is_empty()
+  }
+
+  if @current().answers.is_empty() { return }
+  @add(Learner { id: new_id, name: @current().name })
+  @select(new_id)
+}
+
 pub type Merge = added | updated | unchanged | conflicting
 
 // Takes in a learner's answers from another browser. They may have sent them before, and the copies

@@ -53,9 +53,11 @@ pub view InvitationScreen(packed: Str) {
 view Offer(table: Table, text: Str) {
   live would_replace_work =
     saved.table_source != text and not Preset.all.any(it => it.text == saved.table_source)
+  live would_start_afresh =
+    not table.is_same_language(saved.table) and not saved.learner.answers.is_empty()
 
   fn accept() {
-    saved.set_table(text) catch _ { panic("only a table that can be read is offered") }
+    saved.accept_table(text) catch _ { panic("only a table that can be read is offered") }
     router.replace("?screen=questions")
   }
 
@@ -63,6 +65,11 @@ view Offer(table: Table, text: Str) {
     <p id="offer">
       "It takes {questions_in(table).size.with_noun("short question", "short questions")}, with no time limit, and you can stop whenever you like."
     </p>
+    if @would_start_afresh {
+      <p id="afresh">
+        "This is another language than {saved.table.language}, so you’ll start afresh, as a new learner with no answers. {saved.learner.name} stays listed at Learners, with every answer."
+      </p>
+    }
     if @would_replace_work {
       <p class="alert warning">
         "This replaces the table for {saved.table.language} that’s saved in this browser. Answers are kept."

@@ -57,7 +57,10 @@ test "a link to another language starts a learner afresh, and one to a revised t
   answer_survey(tab, [])
   tab.click("Learners")
   about_sprout = copy_sheet(tab)
-  follow(tab, link_to(Preset.c.text))
+  tab.visit(link_to(Preset.c.text))
+  expect text_of(tab, "#afresh")
+    == "This is another language than Sprout, so you’ll start afresh, as a new learner with no answers. Learner 1 stays listed at Learners, with every answer."
+  tab.click("Start the questions")
   expect text_of(tab, "h2") == "Question 1 of 72"
   first = asked(tab)
   tab.press("3")
