@@ -1,6 +1,9 @@
 import json
 import test_tabs { BrowserTab, css, open_tab }
 
+pub const answers_are_final =
+  "Your answers so far are final, since Ranking or Drill may have given the table away."
+
 pub fn open_with(table: Str) -> BrowserTab {
   tab = open_tab("/")
   tab.store(:local, "table", json.quote(table))

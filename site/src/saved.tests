@@ -1,5 +1,5 @@
 import test_tabs { BrowserTab, css, open_tab }
-import ./helpers { asked, heard, open_with }
+import ./helpers { answers_are_final, asked, heard, open_with }
 import ./parts/asking { out_of_date }
 
 with test_tabs
@@ -110,4 +110,13 @@ test "a tab that's behind can't give a second first answer" {
   behind.press("1")
   expect behind.stored(:local, "learners") == other.stored(:local, "learners")
   expect heard(behind) == "{out_of_date} That’s every question."
+}
+
+test "a tab that's behind can't undo an answer that another has shown at Ranking" {
+  other = open_with("prefix: not\npostfix: squared")
+  other.press("2")
+  behind = left_behind(other, "questions", () => other.click("Ranking"))
+  behind.press("u")
+  expect behind.stored(:local, "learners") == other.stored(:local, "learners")
+  expect heard(behind) == answers_are_final
 }

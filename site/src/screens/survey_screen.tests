@@ -1,5 +1,5 @@
-import test_tabs { css, open_tab, wait }
-import ../helpers { asked, heard, open_with, text_of, type_reply }
+import test_tabs { BrowserTab, css, open_tab, wait }
+import ../helpers { answers_are_final, asked, heard, open_with, text_of, type_reply }
 
 with test_tabs
 
@@ -128,4 +128,60 @@ test "R repeats and U undoes, even beside operators with those names" {
   type_reply(tab, "u")
   type_reply(tab, "r")
   expect heard(tab).starts_with("Question 1 of 4.")
+}
+
+const two_operators = "prefix: negative\npostfix: squared"
+
+// How many learners were surprised, not sure and agreed, for a table with one pair.
+fn reactions(tab: BrowserTab) -> List<Text> {
+  tab.click("Surprises")
+  tab.texts(css("tbody td"))[1..].list()
+}
+
+test "a surprise can't be undone after a look at Ranking or Drill, even after a reload" {
+  tab = open_with(two_operators)
+  tab.press("2")
+  tab.click(each("Ranking", "Drill"))
+  tab.reload()
+  tab.click("Questions")
+  tab.press("u")
+  expect text_of(tab, "h2") == "That’s every question"
+  expect heard(tab) == answers_are_final and tab.is_visible(answers_are_final)
+  expect tab.attribute(css("button", text: "Undo last answer"), "aria-disabled") == "true"
+  expect reactions(tab) == ["1", "0", "0"]
+}
+
+test "a slip can still be undone after a look at any other screen" {
+  tab = open_with(two_operators)
+  tab.press("2")
+  for screen in ["Table", "Surprises", "Learners", "Questions"] { tab.click(screen) }
+  expect not tab.is_visible(answers_are_final)
+  for key in ["u", "1"] { tab.press(key) }
+  expect reactions(tab) == ["0", "0", "1"]
+}
+
+test "answers that come after a look at Ranking can be undone" {
+  tab = open_tab("/")
+  for key in ["1", "2", "3"] { tab.press(key) }
+  tab.click("Ranking")
+  tab.back()
+  for key in ["1", "2"] { tab.press(key) }
+  for number in [5, 4] {
+    tab.press("u")
+    expect heard(tab).starts_with("Taken back. Question {number} of 35.")
+  }
+
+  tab.press("u")
+  expect heard(tab) == answers_are_final and text_of(tab, "h2") == "Question 4 of 35"
+}
+
+test "Ranking in another tab makes an answer final, once that tab is showing" {
+  (ranking, tab) = (open_tab("/?screen=ranking"), open_tab("/"))
+  ranking.hide()
+  for key in ["1", "u"] { tab.press(key) }
+  expect text_of(tab, "h2") == "Question 1 of 35"
+  tab.press("1")
+  ranking.show()
+  for key in ["u", "1", "u"] { tab.press(key) }
+  expect heard(tab) == answers_are_final and text_of(tab, "h2") == "Question 3 of 35"
 }
