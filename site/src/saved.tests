@@ -6,11 +6,16 @@ with test_tabs
 
 type Person = ada | ben
 type Key = one | two | three
-type Step = answer(Key) | drill(Key) | undo | switch_to(Person) | reload
+type Look = at_ranking | at_drill
+type Step = answer(Key) | drill(Key) | look(Look) | undo | switch_to(Person) | reload
 type Steps = List<(Bool, Step)> where it.size <= 12
 
-// A line of a learner's sheet, and whether it was given in the drill.
-data Given { line: Text, is_drilled: Bool }
+// A line of a learner's sheet, and whether Ranking or Drill has been shown for them since.
+data Given { line: Text, is_final: Bool = false }
+
+fn shows_ranking_or_drill(tab: BrowserTab) -> Bool {
+  tab.address() is "/?screen=ranking" | "/?screen=drill"
+}
 
 fn switch_to(tab: BrowserTab, name: Str) {
   tab.click("Learners")
@@ -44,22 +49,25 @@ test "whatever two tabs do, each learner has just the answers that they gave" (s
     tab.click("Questions")
     edit given = model[Int(person)]
     match step {
-      :answer(key) => if give(tab, key) is some(line) {
-        given.push(Given { line, is_drilled: false })
-      }
+      :answer(key) => if give(tab, key) is some(line) { given.push(Given { line }) }
       :drill(key) => {
         tab.click("Drill")
-        if give(tab, key) is some(line) { given.push(Given { line, is_drilled: true }) }
+        if give(tab, key) is some(line) { given.push(Given { line }) }
       }
+      :look(look) => tab.click(if look == :at_ranking { "Ranking" } else { "Drill" })
       :undo => {
         tab.press_in(css("h1"), "u")
-        if given.last() is some(last) and not last.is_drilled { _ = given.pop() }
+        if given.last() is some(last) and not last.is_final { _ = given.pop() }
       }
       :switch_to(other) => {
         switch_to(tab, other.name)
         person = other
       }
       :reload => tab.reload()
+    }
+
+    if shows_ranking_or_drill(first) or shows_ranking_or_drill(second) {
+      for edit it in model[Int(person)] { it.is_final = true }
     }
   }
 
