@@ -59,6 +59,11 @@ pub fn take_back_answer() -> Bool {
   @roster_slot.change(roster => roster.take_back_answer(id))
 }
 
+pub fn make_answers_final() {
+  id = @learner.id
+  @roster_slot.change(roster => roster.make_final(id))
+}
+
 pub fn select_learner(id: Int) { @roster_slot.change(roster => roster.select(id)) }
 
 pub fn rename_learner(id: Int, name: Str) { @roster_slot.change(roster => roster.rename(id, name)) }

@@ -128,3 +128,15 @@ test "a tab that's behind can't undo an answer that another has shown at Ranking
   expect behind.stored(:local, "learners") == other.stored(:local, "learners")
   expect heard(behind) == answers_are_final
 }
+
+test "answers that were saved before any could be final still open, and can be undone" {
+  tab = open_with("prefix: not\npostfix: squared")
+  operators =
+    `"left":{"name":"not","position":"prefix"},"right":{"name":"squared","position":"postfix"}`
+  ada = `{"id":7,"name":"Ada","answers":[{` + operators + `,"chosen":"right"}]}`
+  tab.store(:local, "learners", `{"learners":[` + ada + `],"current_index":0}`)
+  expect sheet_lines(tab, "Ada") == ["not y squared: y squared"]
+  tab.click("Questions")
+  tab.press("u")
+  expect heard(tab).starts_with("Taken back.")
+}

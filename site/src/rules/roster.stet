@@ -4,8 +4,19 @@ import unicode
 import ./answer { Answer, ends_with_a_first_answer }
 
 // The id is random. It tells apart learners who share a name, and shuffles their questions.
-pub data Learner { key id: Int, name: Text, answers: List<Answer> = [] }
+// `final_count` is how many answers they had given when Ranking or Drill was last shown for them.
+pub data Learner { key id: Int, name: Text, answers: List<Answer> = [], final_count: Int = 0 }
+  where 0 <= final_count <= answers.size
+
 pub Learner is Json
+
+pub fn Learner.final_answers(self) -> [Answer] { @answers[..@final_count] }
+
+// Whether the newest answer may be taken back. One that isn't the first to its question is from the
+// drill, which may have been in another browser.
+pub fn Learner.can_undo(self) -> Bool {
+  @answers.size > @final_count and ends_with_a_first_answer(@answers)
+}
 
 pub type Roster { pub readonly learners: List<Learner>, current_index: Int }
   claim 0 <= @current_index < @learners.size
@@ -17,12 +28,21 @@ pub type Roster { pub readonly learners: List<Learner>, current_index: Int }
   claim every method except [take_back_answer, replace_answers, remove] {
     keeps_every_answer(old self, self)
   }
+  // And a final answer stays final, whatever is answered or undone.
+  claim every method except [replace_answers, remove] { keeps_final_answers(old self, self) }
 
 pub Roster is Json
 
 spec fn keeps_every_answer(before: Roster, after: Roster) -> Bool {
   before.learners.size <= after.learners.size and every at, learner in before.learners {
     after.learners[at].id == learner.id and learner.answers.is_prefix_of(after.learners[at].answers)
+  }
+}
+
+spec fn keeps_final_answers(before: Roster, after: Roster) -> Bool {
+  before.learners.size <= after.learners.size and every at, learner in before.learners {
+    after.learners[at].id == learner.id
+      and learner.final_answers().is_prefix_of(after.learners[at].final_answers())
   }
 }
 
@@ -66,18 +86,42 @@ pub fn Roster.record(edit self, id: Int, answer: Answer, stage: Stage) -> Bool {
       == if result and learner.id == id { learner.answers + [answer] } else { learner.answers }
   }
 
+  // One from the drill is final at once, and one from the survey makes none final.
+  claim every at, learner in old @learners {
+    @learners[at].final_count
+      == if result and learner.id == id and stage == :drill {
+        @learners[at].answers.size
+      } else {
+        learner.final_count
+      }
+  }
+
   at = @index_of(id) else return false
   was_asked = @learners[at].answers.any(it => it.left == answer.left and it.right == answer.right)
   if was_asked != (stage == :drill) { return false }
   @learners[at].answers.push(answer)
+  if stage == :drill { @make_final(id) }
   true
 }
 
-// Only a first answer to its question can be taken back, since any other is from the drill. That's
-// decided here, on the newest answers, as another tab may have drilled since this one last looked.
+// Puts all that this learner has answered so far beyond Undo.
+pub fn Roster.make_final(edit self, id: Int) {
+  claim changes_only(id, old self, self)
+  claim every at, learner in old @learners {
+    if learner.id == id { @learners[at].final_answers() == learner.answers }
+  }
+
+  at = @index_of(id) else return
+  @learners[at].final_count = @learners[at].answers.size
+}
+
+// Whether it can be taken back is decided here, on the newest answers, as another tab may have
+// shown Ranking or Drill since this one last looked.
 pub fn Roster.take_back_answer(edit self, id: Int) -> Bool {
   claim result == any learner in old @learners {
-    learner.id == id and ends_with_a_first_answer(learner.answers)
+    learner.id == id
+      and learner.final_answers() != learner.answers
+      and ends_with_a_first_answer(learner.answers)
   }
 
   // It takes this learner's newest answer, and nothing from anybody else.
@@ -92,7 +136,7 @@ pub fn Roster.take_back_answer(edit self, id: Int) -> Bool {
   }
 
   at = @index_of(id) else return false
-  if not ends_with_a_first_answer(@learners[at].answers) { return false }
+  if not @learners[at].can_undo() { return false }
   _ = @learners[at].answers.pop()
   true
 }
@@ -141,7 +185,7 @@ pub fn Roster.start_afresh(edit self, new_id: Int) {
   }
 
   if @current().answers.is_empty() { return }
-  @add(Learner { id: new_id, name: @current().name })
+  @add(Learner { id: new_id, name: @current().name, answers: [], final_count: 0 })
   @select(new_id)
 }
 
@@ -181,13 +225,25 @@ pub fn Roster.merge(edit self, sent: Learner) -> Merge {
   :updated
 }
 
-// Settles a conflict in favor of the copy that was sent.
+// Settles a conflict in favor of the copy that was sent. If it disagrees about a final answer, any
+// of its own might be about a pair that they've been told, so they're all final.
 pub fn Roster.replace_answers(edit self, sent: Learner) {
   claim changes_only(sent.id, old self, self)
   claim every learner in @learners { learner.id != sent.id or learner.answers == sent.answers }
+  claim every at, learner in old @learners {
+    @learners[at].final_answers()
+      == if learner.id != sent.id or learner.final_answers().is_prefix_of(sent.answers) {
+        learner.final_answers()
+      } else {
+        sent.answers
+      }
+  }
 
   at = @index_of(sent.id) else return
-  @learners[at].answers = sent.answers
+  known = @learners[at]
+  is_agreed = sent.answers.starts_with(known.final_answers())
+  final_count = if is_agreed { known.final_count } else { sent.answers.size }
+  @learners[at] = Learner { ..known, answers: sent.answers, final_count }
 }
 
 // Someone always has to be answering, so the only learner gives way to a new one with `spare_id`.

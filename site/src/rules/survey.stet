@@ -1,12 +1,13 @@
 // The survey asks each question once and gives no feedback, so that it finds what a learner
 // expects and not what the page has taught them.
 import random
-import ./answer { Answer, ends_with_a_first_answer, is_answered }
+import ./answer { Answer, is_answered }
 import ./belief { beliefs_in, table_order }
 import ./chain { links_in }
 import ./operators { Table }
 import ./question { Pair, Question, questions_in }
 import ./ranking { Reach }
+import ./roster { Learner }
 
 // A pair isn't asked the other way round within this many questions, or one would just echo the
 // other.
@@ -67,10 +68,9 @@ pub fn progress(table: Table, answers: [Answer]) -> Progress {
   Progress { answered: questions.count(it => is_answered(answers, it)), total: questions.size }
 }
 
-// The question whose answer may be taken back as a slip. An answer that was given in the drill
-// can't be, and nor can any before it, since the learner has been told the table's by then.
-pub fn undoable_question(table: Table, answers: [Answer]) -> Question? {
-  if not ends_with_a_first_answer(answers) { return none }
-  last = try answers.last()
+// The question whose answer may be taken back as a slip.
+pub fn undoable_question(table: Table, learner: Learner) -> Question? {
+  if not learner.can_undo() { return none }
+  last = try learner.answers.last()
   questions_in(table).first_where(question => last.is_to(question))
 }

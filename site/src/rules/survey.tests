@@ -29,11 +29,13 @@ test "a pair is asked early if the learner's order is heading against the table"
   expect next is "x power y minus z" | "x minus y power z"
 }
 
-test "only a first answer can be taken back" {
+test "only a first answer can be taken back, and only until it's final" {
   table = table_of(sample)
   answers = answers_of(table, ["(x plus y) times z", "x plus (y times z)"])
-  expect undoable_question(table, []) is none
-  expect undoable_question(table, answers[..1])?.spoken() == "x plus y times z"
-  expect undoable_question(table, answers) is none
-  expect undoable_question(table_of("left: plus"), answers[..1]) is none
+  ada = Learner { id: 1, name: "Ada", answers: answers[..1] }
+  expect undoable_question(table, Learner { ..ada, answers: [] }) is none
+  expect undoable_question(table, ada)?.spoken() == "x plus y times z"
+  expect undoable_question(table, Learner { ..ada, answers }) is none
+  expect undoable_question(table, Learner { ..ada, final_count: 1 }) is none
+  expect undoable_question(table_of("left: plus"), ada) is none
 }

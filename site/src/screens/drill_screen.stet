@@ -66,6 +66,7 @@ pub view DrillScreen() {
   <Screen
     title="Drill the pairs that differ"
     lead="These are the pairs that you had differently from the table, or weren’t sure of. A question that you missed is settled once you get it right twice in a row."
+    ends_undo={true}
     on.keydown={if reply_for_key(event) is some(reply) { handle(reply) }}
   >
     <section class="card question" aria-labelledby="drill-heading">

@@ -1,5 +1,7 @@
 import test_tabs { BrowserTab, css, open_tab, wait }
-import ../helpers { add_learner, answer_survey, asked, heard, open_with, text_of, type_reply }
+import ../helpers {
+  add_learner, answer_survey, answers_are_final, asked, heard, open_with, text_of, type_reply,
+}
 
 with test_tabs
 
@@ -65,7 +67,7 @@ test "a first answer can't be undone once the drill has given it away" {
   tab.press("2")
   tab.click("Questions")
   tab.press("u")
-  expect heard(tab) == "There’s no answer to take back."
+  expect heard(tab) == answers_are_final
 }
 
 test "a double click on an answer doesn't skip its feedback" {
@@ -88,7 +90,7 @@ test "a tab that hasn't heard of an answer in the drill can't take it back" {
   frozen.store(:local, "learners", after, is_heard: false)
   frozen.press("u")
   expect frozen.stored(:local, "learners") == after
-  expect heard(frozen) == "There’s no answer to take back."
+  expect heard(frozen) == answers_are_final
 }
 
 test "the drill is of the learner who's answering, and may have the left part first" {

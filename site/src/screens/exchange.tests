@@ -149,3 +149,26 @@ test "every file is read, past a bad one, and each conflict needs its own yes" {
   tab.click("Surprises")
   expect text_of(tab, ".tally p") == "Surprised 1 of 2 learners asked."
 }
+
+test "a sent copy doesn't bring a final answer back within reach of Undo" {
+  later = "not y and z: y and z\n"
+  corrected = from_ada.replace(": negative y", ": y power z")
+  (sent, left_after_undoing) = each(
+    ("{from_ada}", 1),
+    ("{from_ada}{later}", 1),
+    (corrected, 1),
+    (from_ada.replace("negative y power", "{later}negative y power"), 2),
+  )
+
+  tab = open_tab("/?screen=learners")
+  tab.type(field, from_ada)
+  for target in ["Add these answers", "Switch to Ada", "Ranking", "Questions"] { tab.click(target) }
+  tab.press("3")
+  tab.click("Learners")
+  tab.type(field, sent)
+  tab.click("Add these answers")
+  if tab.is_visible("Replace") { tab.click("Replace") }
+  tab.click("Questions")
+  for _ in 0..3 { tab.press("u") }
+  expect text_of(tab, "h2") == "Question {left_after_undoing + 1} of 35"
+}

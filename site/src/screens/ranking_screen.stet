@@ -21,6 +21,7 @@ pub view RankingScreen() {
   <Screen
     title="The order you believe in"
     lead="Your latest answers show what you believe about {@beliefs.size.with_commas()} of {@pair_count.with_noun("pair", "pairs")} of operators."
+    ends_undo={true}
   >
     if @beliefs.is_empty() {
       <div class="card empty">

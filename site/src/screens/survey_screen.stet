@@ -11,7 +11,11 @@ import ../saved
 
 live question = survey.next_question(saved.table, saved.learner.answers, seed: saved.learner.id)
 live progress = survey.progress(saved.table, saved.learner.answers)
-live undoable = survey.undoable_question(saved.table, saved.learner.answers)
+live undoable = survey.undoable_question(saved.table, saved.learner)
+live is_final = not saved.learner.answers.is_empty() and not saved.learner.can_undo()
+
+const why_final =
+  "Your answers so far are final, since Ranking or Drill may have given the table away."
 
 live heading = if @question is none {
   "That’s every question"
@@ -41,8 +45,8 @@ fn choose(side: Side?) {
 }
 
 fn undo() {
-  is_taken_back = @undoable is not none and saved.take_back_answer()
-  announce(if is_taken_back { "Taken back. {@spoken}" } else { "There’s no answer to take back." })
+  if @undoable is not none and saved.take_back_answer() { return announce("Taken back. {@spoken}") }
+  announce(if @is_final { why_final } else { "There’s no answer to take back." })
 }
 
 pub view SurveyScreen() {
@@ -81,6 +85,7 @@ pub view SurveyScreen() {
         if @question is none { "Show my ranking" } else { "Show my ranking so far" }
       </a>
     </div>
+    if @is_final { <p class="hint">{why_final}</p> }
     if saved.table_source == Preset.sprout.text {
       <p class="hint">
         "Sprout is a made-up language. If you’re designing a real one, "
