@@ -1,5 +1,5 @@
 import test_tabs { BrowserTab, css, open_tab }
-import ../helpers { add_learner, answer_survey, heard, open_with, text_of }
+import ../helpers { add_learner, answer_survey, asked, heard, open_with, text_of }
 
 with test_tabs
 
@@ -85,4 +85,58 @@ test "every pair that's been asked can be reached, even one that nobody was sure
   }
 
   expect rows.sorted() == before.flat_map(a => after.map(b => "“{a}” goes before “{b}” 0 1 0"))
+}
+
+fn rows_of(tab: BrowserTab) -> List<Text> {
+  tab.click("Surprises")
+  tab.texts(css("tbody td")).chunks(4).list().map(row => row.join(" "))
+}
+
+// Ada wasn't sure one way round, and missed a run of "plus" last. `between` is her other answers.
+fn open_with_ada(between: [Text]) -> BrowserTab {
+  tab = open_with("left: times\nleft: plus")
+  tab.click("Learners")
+  header = "Answers from: Ada\nLearner number: 7\nx plus y times z: not sure"
+  tab.type(css("#sheets"), "{header}\n{between.join("\n")}\nx plus y plus z: y plus z")
+  tab.click("Add these answers")
+  tab
+}
+
+const drilled = "x plus y times z: y times z"
+const slip = "x times y plus z: y plus z"
+
+test "a sent answer that came after its pair's drill is left out of the report, and only of that" {
+  tab = open_with_ada([drilled, slip])
+  expect rows_of(tab)
+    == ["a run of “plus” goes left to right 1 0 0", "“times” goes before “plus” 0 1 0"]
+  expect text_of(tab, ".surprises h3") == "In the table, a run of “plus” goes left to right."
+  tab.click("Learners")
+  expect tab.texts(css(".roster small"))[1] == "3 of 4 questions answered"
+  for target in ["Switch to Ada", "Ranking"] { tab.click(target) }
+  expect tab.is_visible("You: “times” is level with “plus”, right to left.")
+  expect tab.is_visible("Drill 2 pairs")
+}
+
+test "the same answer counts if it came before the drill" {
+  expect rows_of(open_with_ada([slip, drilled])).has("“times” goes before “plus” 1 0 0")
+}
+
+test "a slip after the drill isn't among what a surprised learner expected" {
+  tab = open_with("left: times\nleft: plus")
+  first = asked(tab)
+  (wrong, mirror_wrong) = if first == "x plus y times z" { ("1", "2") } else { ("2", "1") }
+  tab.press(wrong)
+  tab.click("Drill")
+  tab.press("3")
+  tab.click("Questions")
+  while tab.count(css("#expression")) == 1 {
+    is_mirror = asked(tab).contains("plus") and asked(tab).contains("times")
+    tab.press(if is_mirror { mirror_wrong } else { "1" })
+  }
+
+  for target in ["Surprises", "Copy this list as text"] { tab.click(target) }
+  expected = tab.texts(css(".surprises .muted"))
+  expect expected.size == 1 and expected[0].starts_with("In “{first}”, 1 expected")
+  expect (tab.copied() else "").lines()[3..].join("\n")
+    == "Surprised 1 of 1 learner asked.\n{expected[0]}"
 }
