@@ -1,7 +1,7 @@
 // Which pairs surprise learners. Only a first answer to a question counts, since later ones come
 // after the drill has given the table away.
 import ./answer { Answer, choices_for, is_about, is_answered }
-import ./belief { describe, table_order }
+import ./belief { believed_order, describe, table_order }
 import ./drill
 import ./operators { Table }
 import ./question { Pair, Question, Side, pairs_in }
@@ -80,6 +80,26 @@ pub proof fn drill_changes_no_reaction(
     first_reaction(after, question) == first_reaction(before, question)
   } by {
     if is_answered(before, question) { later_answers_change_no_reaction(before, after, question) }
+  }
+}
+
+// Whether a question about the pair has been answered again, which only happens in the drill.
+spec fn was_drilled(answers: [Answer], pair: Pair) -> Bool {
+  any question in pair.questions() {
+    any at, answer in answers {
+      answer.is_to(question) and is_answered(answers[..at], question)
+    }
+  }
+}
+
+// Ranking tells a pair's rule once there's a belief about it, and Drill with each verdict. The
+// answers up to then are final, and whatever follows them changes nothing that's reported of it.
+pub proof fn being_told_fixes_a_reaction(told: [Answer], later: [Answer], pair: Pair) {
+  require believed_order(told, pair) is not none or was_drilled(told, pair)
+  require told.is_prefix_of(later)
+  claim reaction_to(later, pair) == reaction_to(told, pair)
+  claim every question in pair.questions() {
+    first_reaction(later, question) == first_reaction(told, question)
   }
 }
 
