@@ -56,6 +56,15 @@ pub fn is_answered(answers: [Answer], question: Question) -> Bool {
   answers.any(answer => answer.is_to(question))
 }
 
+pub fn is_answered_twice(answers: [Answer], question: Question) -> Bool {
+  claim result == any at, answer in answers {
+    answer.is_to(question) and is_answered(answers[..at], question)
+  }
+
+  first = answers.find_where(answer => answer.is_to(question)) else return false
+  is_answered(answers[first + 1..], question)
+}
+
 // The side that was chosen last time, which is none if that was "not sure" or it's never been
 // asked.
 pub fn latest_choice(answers: [Answer], question: Question) -> Side? {

@@ -1,6 +1,6 @@
-// Which pairs surprise learners. Only a first answer to a question counts, since later ones come
-// after the drill has given the table away.
-import ./answer { Answer, choices_for, is_about, is_answered }
+// Which pairs surprise learners. Only a first answer to a question counts, and only if it came
+// before the drill gave its pair's rule away.
+import ./answer { Answer, choices_for, is_about, is_answered, is_answered_twice }
 import ./belief { believed_order, describe, table_order }
 import ./drill
 import ./operators { Table }
@@ -9,8 +9,25 @@ import ./roster { Learner }
 
 pub type Reaction = not_asked | agreed | unsure | surprised
 
+// Whether a question about the pair has been answered again, which only happens in the drill.
+spec fn was_drilled(answers: [Answer], pair: Pair) -> Bool {
+  any question in pair.questions() {
+    any at, answer in answers {
+      answer.is_to(question) and is_answered(answers[..at], question)
+    }
+  }
+}
+
+// Whether the question was answered before any drill of its two operators, either way round.
+spec fn is_counted(answers: [Answer], question: Question) -> Bool {
+  any at, answer in answers {
+    answer.is_to(question)
+      and not was_drilled(answers[..at], Pair { first: question.left, second: question.right })
+  }
+}
+
 spec fn first_chose(answers: [Answer], question: Question, chosen: Side?) -> Bool {
-  choices_for(answers, question).first() == some(chosen)
+  is_counted(answers, question) and choices_for(answers, question).first() == some(chosen)
 }
 
 spec fn first_missed(answers: [Answer], question: Question) -> Bool {
@@ -18,13 +35,18 @@ spec fn first_missed(answers: [Answer], question: Question) -> Bool {
 }
 
 fn first_reaction(answers: [Answer], question: Question) -> Reaction {
-  claim (result == :not_asked) == not is_answered(answers, question)
+  claim (result == :not_asked) == not is_counted(answers, question)
   claim (result == :agreed) == first_chose(answers, question, question.correct())
   claim (result == :unsure) == first_chose(answers, question, none)
   claim (result == :surprised) == first_missed(answers, question)
 
-  first = answers.first_where(answer => answer.is_to(question)) else return :not_asked
-  chosen = first.chosen else return :unsure
+  at = answers.find_where(answer => answer.is_to(question)) else return :not_asked
+  pair = Pair { first: question.left, second: question.right }
+  if pair.backward() is some(mirror) and is_answered_twice(answers[..at], mirror) {
+    return :not_asked
+  }
+
+  chosen = answers[at].chosen else return :unsure
   if chosen == question.correct() { :agreed } else { :surprised }
 }
 
@@ -50,15 +72,16 @@ pub fn reaction_to(answers: [Answer], pair: Pair) -> Reaction {
     }
   }
 
-  // A miss either way round is a surprise, and it takes every first answer to agree.
-  spec asked = pair.questions().filter(it => is_answered(answers, it))
+  // A miss either way round is a surprise, and it takes every answer that counts to agree.
+  spec asked = pair.questions().filter(it => is_counted(answers, it))
   claim (result == :not_asked) == asked.is_empty()
   claim (result == :surprised) == pair.questions().any(it => first_missed(answers, it))
   claim (result == :agreed)
     == (not asked.is_empty() and asked.all(it => first_chose(answers, it, it.correct())))
 
+  reactions = pair.questions().map(question => first_reaction(answers, question))
   for reaction in [Reaction.surprised, Reaction.unsure, Reaction.agreed] {
-    if pair.questions().any(it => first_reaction(answers, it) == reaction) { return reaction }
+    if reactions.has(reaction) { return reaction }
   }
 
   :not_asked
@@ -83,15 +106,6 @@ pub proof fn drill_changes_no_reaction(
   }
 }
 
-// Whether a question about the pair has been answered again, which only happens in the drill.
-spec fn was_drilled(answers: [Answer], pair: Pair) -> Bool {
-  any question in pair.questions() {
-    any at, answer in answers {
-      answer.is_to(question) and is_answered(answers[..at], question)
-    }
-  }
-}
-
 // Ranking tells a pair's rule once there's a belief about it, and Drill with each verdict. The
 // answers up to then are final, and whatever follows them changes nothing that's reported of it.
 pub proof fn being_told_fixes_a_reaction(told: [Answer], later: [Answer], pair: Pair) {
@@ -101,6 +115,27 @@ pub proof fn being_told_fixes_a_reaction(told: [Answer], later: [Answer], pair: 
   claim every question in pair.questions() {
     first_reaction(later, question) == first_reaction(told, question)
   }
+
+  prove every question in pair.questions() {
+    first_reaction(later, question) == first_reaction(told, question)
+  } by {
+    if is_answered(told, question) {
+      later_answers_change_no_reaction(told, later, question)
+    } else {
+      a_drill_leaves_the_rest_out(told, later, pair, question)
+    }
+  }
+}
+
+proof fn a_drill_leaves_the_rest_out(
+  told: [Answer],
+  later: [Answer],
+  pair: Pair,
+  question: Question,
+) {
+  require was_drilled(told, pair) and told.is_prefix_of(later)
+  require pair.questions().has(question) and not is_answered(told, question)
+  claim first_reaction(later, question) == :not_asked
 }
 
 // How many learners first grouped a question in the way that the table doesn't.

@@ -19,7 +19,7 @@ pub view ReportScreen() {
 
   <Screen
     title="What surprises newcomers"
-    lead="This is for the designers of {saved.table.language}. It counts only the first answer to each question, and none from the drill."
+    lead="This is for the designers of {saved.table.language}. It counts only the first answer to each question, and none that came after a drill of its pair."
   >
     if @findings.is_empty() {
       <div class="card empty">
