@@ -1,5 +1,5 @@
 import test_tabs { css, open_tab }
-import ../helpers { heard, text_of }
+import ../helpers { heard, open_with, text_of }
 
 with test_tabs
 
@@ -171,4 +171,45 @@ test "a sent copy doesn't bring a final answer back within reach of Undo" {
   tab.click("Questions")
   for _ in 0..3 { tab.press("u") }
   expect text_of(tab, "h2") == "Question {left_after_undoing + 1} of 35"
+}
+
+const not_saved = "Not saved. This browser couldn’t store these answers, so keep the copy."
+
+test "answers that the browser has no room for aren't called added, and stay in the field" {
+  text = """
+    Answers from: Ada
+    Learner number: 7
+    x plus y times z: not sure
+    x plus y times z: y times z
+    x times y plus z: y plus z
+    x plus y plus z: y plus z
+    """
+  tab = open_with("left: times\nleft: plus")
+  tab.click("Learners")
+  tab.set_storage_full(true)
+  tab.type(field, text)
+  for _ in 0..2 {
+    tab.click("Add these answers")
+    expect heard(tab).starts_with(not_saved) and text_of(tab, "#collected") == heard(tab)
+    expect tab.value(field) == text
+  }
+
+  tab.set_storage_full(false)
+  tab.click("Add these answers")
+  expect heard(tab) == "Saved the answers from Ada." and tab.value(field) == ""
+  tab.reload()
+  expect tab.texts(css(".roster b")) == ["Learner 1", "Ada"]
+  expect tab.texts(css(".roster small"))[1] == "3 of 4 questions answered"
+}
+
+test "dropped files that aren't stored say so first, and a bad one is still named" {
+  tab = open_tab("/?screen=learners")
+  tab.add_file("note.txt", "text/plain", "{from_ada}Cheers".bytes)
+  tab.add_file("ada.txt", "text/plain", from_ada.bytes)
+  tab.set_storage_full(true)
+  tab.drop_files(css(".drop-zone"), ["note.txt", "ada.txt"])
+  expect heard(tab).starts_with(not_saved) and not heard(tab).contains("Added")
+  expect heard(tab).ends_with("note.txt: Line 4 isn’t an answer.")
+  tab.drop_files(css(".drop-zone"), ["note.txt"])
+  expect heard(tab) == "note.txt: Line 4 isn’t an answer."
 }
