@@ -1,3 +1,4 @@
+import json
 import test_tabs { css, open_tab }
 import ../helpers { heard, open_with, text_of }
 
@@ -103,6 +104,11 @@ test "someone who hasn't renamed themselves isn't announced as the designer's ow
   expect heard(tab) == "Added Learner 1 (2), with 1 answer."
 }
 
+fn sheet_with(name: Str, number: Int, picks: [Bool]) -> Text {
+  lines = picks.map(is_left => "not y and z: {if is_left { "not y" } else { "y and z" }}\n")
+  "Answers from: {name}\nLearner number: {number}\n{lines.join("")}"
+}
+
 type Sender = ada | ben
 type Signature = own_name | other_name | default_name
 type Sendings = List<(Sender, Signature, [Bool; 2], Bool)> where it.size <= 6
@@ -117,9 +123,7 @@ test "each message about a sheet names its sender's row, and no other" (sendings
       :default_name => "Learner 1"
     }
 
-    lines = picks.map(is_left => "not y and z: {if is_left { "not y" } else { "y and z" }}\n")
-    answers = lines.first_items(if is_whole { 2 } else { 1 }).join("")
-    tab.paste(field, "Answers from: {name}\nLearner number: {Int(sender)}\n{answers}")
+    tab.paste(field, sheet_with(name, Int(sender), picks.first_items(if is_whole { 2 } else { 1 })))
     tab.click("Add these answers")
     if not rows.has(sender) { rows.push(sender) }
     listed = tab.texts(css(".roster b"))[1 + (rows.find(sender) else panic("it was just added"))]
@@ -212,4 +216,58 @@ test "dropped files that aren't stored say so first, and a bad one is still name
   expect heard(tab).ends_with("note.txt: Line 4 isn’t an answer.")
   tab.drop_files(css(".drop-zone"), ["note.txt"])
   expect heard(tab) == "note.txt: Line 4 isn’t an answer."
+}
+
+data Delivery { picks: [Bool; 2], is_whole: Bool, is_file: Bool, replaces: Bool }
+type Deliveries = List<(Bool, Delivery)> where it.size <= 5
+
+test "sent answers are reported as taken in just if the browser has them" (deliveries: Deliveries) {
+  set_time_limit(120s)
+  tab = open_tab("/?screen=learners")
+  for at, (is_full, delivery) in deliveries {
+    text = sheet_with("Ada", 7, delivery.picks.first_items(if delivery.is_whole { 2 } else { 1 }))
+    tab.set_storage_full(is_full)
+    if delivery.is_file {
+      tab.add_file("{at}.txt", "text/plain", text.bytes)
+      tab.type(css("input[type=file]"), "{at}.txt")
+    } else {
+      tab.paste(field, text)
+      tab.click("Add these answers")
+    }
+
+    is_asked = tab.count(css("dialog[open]")) > 0
+    if is_asked {
+      tab.click(if delivery.replaces { "Replace" } else { "Keep what’s here" })
+    }
+
+    is_refused = heard(tab).starts_with(not_saved)
+    expect text_of(tab, "#collected") == heard(tab) and (is_full or not is_refused)
+    if not delivery.is_file {
+      expect tab.value(field) == if is_refused { text } else { "" }
+    }
+
+    tab.type(field, "")
+    if is_refused { continue }
+
+    stored = json.try_decode<roster.Roster>(tab.stored(:local, "learners") else "")
+    ada = stored?.learners.first_where(it => it.id == 7)
+    expect ada is not none
+    if delivery.replaces or not is_asked {
+      expect (ada.map(it => sheet.write(it)) else "").starts_with(text)
+    }
+  }
+}
+
+test "a replacement is stored even if another tab deletes its learner while the dialog is open" {
+  (other, tab) = (open_tab("/?screen=learners"), open_tab("/?screen=learners"))
+  for picks in [[true], [false]] {
+    tab.type(field, sheet_with("Ada", 7, picks))
+    tab.click("Add these answers")
+  }
+
+  for target in ["Delete Ada", "Delete"] { other.click(target) }
+  tab.click("Replace")
+  expect heard(tab) == "Replaced the answers from Ada."
+  tab.reload()
+  expect tab.texts(css(".roster small")) == [0, 1].map(n => "{n} of 35 questions answered")
 }
