@@ -271,3 +271,14 @@ test "a replacement is stored even if another tab deletes its learner while the 
   tab.reload()
   expect tab.texts(css(".roster small")) == [0, 1].map(n => "{n} of 35 questions answered")
 }
+
+test "each file that's opened in turn can replace the last" {
+  tab = open_tab("/?screen=learners")
+  for at, pick in [true, false, true] {
+    tab.add_file("{at}.txt", "text/plain", sheet_with("Ada", 7, [pick]).bytes)
+    tab.type(css("input[type=file]"), "{at}.txt")
+    if at == 0 { continue }
+    tab.click("Replace")
+    expect heard(tab) == "Replaced the answers from Ada."
+  }
+}
