@@ -18,8 +18,10 @@ pub live table = table_or_default(@table_slot.value)
 pub live learners = @roster_slot.value.learners
 pub live learner = @roster_slot.value.current()
 
-// A table that the browser had no room for is still used, until the page is closed.
+// What the browser had no room for is still used until the page is closed, and the next save
+// includes it.
 pub live is_table_stored = not @table_slot.has_failed
+pub live are_answers_stored = not @roster_slot.has_failed
 
 fn table_or_default(text: Str) -> Table {
   table_text.read(text) catch _ {
@@ -84,6 +86,10 @@ pub fn remove_learner(id: Int) {
 
 pub fn merge_learner(sent: Learner) -> Merge { @roster_slot.change(roster => roster.merge(sent)) }
 
+// They're added again if another tab has deleted them in the meantime.
 pub fn replace_answers(sent: Learner) {
-  @roster_slot.change(roster => roster.replace_answers(sent))
+  @roster_slot.change(roster => {
+    roster.add(sent)
+    roster.replace_answers(sent)
+  })
 }

@@ -8,6 +8,8 @@ import ../rules/roster { Learner }
 import ../rules/sheet
 import ../saved
 
+const not_stored = "Not saved. This browser couldn’t store these answers, so keep the copy. They only count until the page is closed."
+
 pub view SendAnswers() {
   live text = sheet.write(saved.learner)
 
@@ -32,6 +34,7 @@ pub view SendAnswers() {
 pub view CollectAnswers() {
   var pasted = ""
   var outcome = ""
+  var waiting = Deque<List<File>>()
 
   fn tell(message: Str) {
     @outcome = message
@@ -41,26 +44,44 @@ pub view CollectAnswers() {
   action collect_pasted() {
     skip if running
 
-    message = await collect(copy @pasted, source: "The pasted copy") catch problem {
+    is_retry = not saved.are_answers_stored
+    message = await collect(copy @pasted, source: "The pasted copy", is_retry) catch problem {
       return tell("Nothing was added. {problem.message()}")
     }
 
+    if not saved.are_answers_stored { return tell(not_stored) }
     @pasted = ""
     tell(message)
   }
 
-  action collect_files(files: List<File>) {
-    queue if running
+  // It's a task, since a dialog that the file button's own event leads to is declined from the
+  // button's second use, as if the page had moved on.
+  task collect_waiting_files {
+    run while not @waiting.is_empty()
 
-    var messages = List<Text>()
+    while @waiting.first() is some(files) {
+      await collect_files(copy files)
+      _ = @waiting.pop_front()
+    }
+  }
+
+  fn collect_files(files: List<File>) {
+    is_retry = not saved.are_answers_stored
+    var messages = List<Text>(), problems = List<Text>()
     for file in files {
       text = (await Files.read_text(file)) else ""
       name = Files.name(file)
-      message = await collect(text, source: "The copy in {name}") catch problem {
-        "{name}: {problem.message()}"
+      message = await collect(text, source: "The copy in {name}", is_retry) catch problem {
+        complaint = "{name}: {problem.message()}"
+        problems.push(complaint)
+        complaint
       }
 
       messages.push(message)
+    }
+
+    if problems.size < files.size and not saved.are_answers_stored {
+      messages = [not_stored] + problems
     }
 
     tell(messages.join(" "))
@@ -68,13 +89,13 @@ pub view CollectAnswers() {
 
   <section aria-labelledby="collect-heading">
     <h2 id="collect-heading">"Add answers that were sent to you"</h2>
-    <uploads.DropZone on.files={collect_files(value)}>
+    <uploads.DropZone on.files={@waiting.push_back(value)}>
       <form on.submit={collect_pasted()}>
         <label for="sheets">"Paste one learner’s answers, or several"</label>
         <textarea id="sheets" rows="3" spellcheck="false" value={edit @pasted}></textarea>
         <div class="row">
           <button>"Add these answers"</button>
-          <uploads.FileButton accept=".txt,text/plain" on.files={collect_files(value)}>
+          <uploads.FileButton accept=".txt,text/plain" on.files={@waiting.push_back(value)}>
             "Open files"
           </uploads.FileButton>
         </div>
@@ -84,14 +105,15 @@ pub view CollectAnswers() {
   </section>
 }
 
-// Returns a sentence for each learner in the text.
-fn collect(text: Str, source: Str) -> Text {
+// Returns a sentence for each learner in the text, which is only true if the answers are then
+// stored. In a retry after a save that failed, the page may have them already.
+fn collect(text: Str, source: Str, is_retry: Bool) -> Text {
   var sentences = List<Text>()
-  for sent in sheet.read(text) { sentences.push(await take_in(sent, source)) }
+  for sent in sheet.read(text) { sentences.push(await take_in(sent, source, is_retry)) }
   sentences.join(" ")
 }
 
-fn take_in(sent: Learner, source: Str) -> Text {
+fn take_in(sent: Learner, source: Str, is_retry: Bool) -> Text {
   outcome = saved.merge_learner(sent)
 
   // They may be listed under another name than their sheet's, which may be someone else's.
@@ -100,6 +122,7 @@ fn take_in(sent: Learner, source: Str) -> Text {
   match outcome {
     :added => "Added {name}, with {answers}."
     :updated => "Updated {name}."
+    :unchanged if is_retry => "Saved the answers from {name}."
     :unchanged => "There’s nothing new from {name}."
     :conflicting => {
       is_wanted = await dialog.confirm(
