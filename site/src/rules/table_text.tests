@@ -105,3 +105,16 @@ test "an accent is the same whether it's typed as one character or two" {
 
   expect read("left: differs =\u{338}") == read("left: differs ≠")
 }
+
+test "an underscore in a name counts as a space" {
+  expect read("left: bit_and\nleft: bit and") fails Problem {
+    line: 2,
+    flaw: :name_taken("bit and"),
+  }
+
+  expect problem_in("prefix: not\nleft: is, is_not")
+    == "Line 2: “is_not” could be heard as “is” followed by “not”. Rename one of them."
+  expect read("left: and, __and__") fails Problem { flaw: :name_taken("__and__"), .. }
+  expect read("left: x_or") fails Problem { flaw: :names_a_value("x_or"), .. }
+  expect read("left: plus, _") fails Problem { flaw: :unnamed("_"), .. }
+}

@@ -138,3 +138,21 @@ test "no single button puts a designer's own table out of the field without aski
     if before == Preset.c.text { expect not is_asked } else { expect tab.value(field) == before }
   }
 }
+
+test "a name with an underscore is checked as it's heard, and asked as it was typed" {
+  tab = open_tab("/?screen=table")
+  tab.type(field, "left: bit_and\nleft: bit and")
+  tab.click("Save table")
+  expect heard(tab).starts_with("Not saved. Line 2: “bit and” is already in the table.")
+  tab.type(field, "left: bit_and\nleft: plus")
+  tab.click("Save table")
+  expect heard(tab).starts_with("Saved.")
+  tab.click("Questions")
+  var questions = List<Text>()
+  for _ in 0..4 {
+    questions.push(text_of(tab, "#expression"))
+    tab.press("3")
+  }
+
+  expect questions.has("x bit_and y plus z")
+}
