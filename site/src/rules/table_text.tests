@@ -118,3 +118,24 @@ test "an underscore in a name counts as a space" {
   expect read("left: x_or") fails Problem { flaw: :names_a_value("x_or"), .. }
   expect read("left: plus, _") fails Problem { flaw: :unnamed("_"), .. }
 }
+
+type Word = this | that | x
+type Gap = space | underscore | two_underscores
+type Name = List<(Word, Gap)> where 1 <= it.size <= 2
+type Lines = List<(Kind, Name)> where it.size <= 4
+
+fn refused_line(text: Str) -> Int? {
+  _ = read(text) catch problem { return problem.line else 0 }
+  none
+}
+
+test "a table is judged as it would be with spaces for its underscores" (lines: Lines) {
+  names = lines.map(((_, name)) => {
+    name.map(((word, gap)) => "{word.name}{[" ", "_", "__"][Int(gap)]}").join("")
+  })
+
+  text = List.filled_by(lines.size, at => "{lines[at].0.name}: {names[at]}").join("\n")
+  expect refused_line(text) == refused_line(text.replace("_", " "))
+  table = read(text) catch _ { return }
+  expect table.entries.map(entry => entry.name) == names.map(name => "{name.trim()}")
+}
