@@ -24,7 +24,7 @@ pub live is_table_stored = not @table_slot.has_failed
 pub live are_answers_stored = not @roster_slot.has_failed
 
 fn table_or_default(text: Str) -> Table {
-  table_text.read(text) catch _ {
+  table_text.reopen(text) catch _ {
     table_text.read(Preset.sprout.text) catch _ { panic("a preset is a valid table") }
   }
 }
@@ -37,7 +37,7 @@ pub fn set_table(text: Str) {
 
 // Takes the table from a link. Answers about another language mustn't count for it.
 pub fn accept_table(text: Str) {
-  offered = table_text.read(text)
+  offered = table_text.reopen(text)
   @table_slot.read_again()
   if not offered.is_same_language(@table) {
     id = new_id()

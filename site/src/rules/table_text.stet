@@ -34,7 +34,16 @@ pub type Flaw =
 // Lines count from 1. A flaw of the whole table has no line.
 pub data Problem { line: Int?, flaw: Flaw }
 
+// Names are checked as a listener gets them, to whom an underscore may be a space.
 pub fn read(text: Str) -> Table {
+  read_with(text, heard: name => name.replace("_", " ").words().list().join(" "))
+}
+
+// Reads a table that has been saved, or put in a link. Its underscores may never have been checked,
+// and it has to open all the same, since there may be answers about it.
+pub fn reopen(text: Str) -> Table { read_with(text, heard: name => "{name}") }
+
+fn read_with(text: Str, heard: fn(Str) -> Text) -> Table {
   var table = Table("your language"), level_lines = List<Int>()
   for index, line in text.lines() {
     if words.split(line).is_empty() { continue }
@@ -46,13 +55,13 @@ pub fn read(text: Str) -> Table {
     }
 
     level_lines.push(index + 1)
-    add_level(edit table, level_lines.size, label, rest else "") catch flaw {
+    add_level(edit table, level_lines.size, label, rest else "", heard) catch flaw {
       fail Problem { line: index + 1, flaw }
     }
   }
 
   for entry in table.entries {
-    flaw = second_reading(table, entry) else continue
+    flaw = second_reading(table, entry, heard) else continue
     fail Problem { line: level_lines[entry.level - 1], flaw }
   }
 
@@ -60,14 +69,17 @@ pub fn read(text: Str) -> Table {
   table
 }
 
-fn add_level(edit table: Table, level: Int, label: Str, operators: Str) {
+fn add_level(edit table: Table, level: Int, label: Str, operators: Str, heard: fn(Str) -> Text) {
   kind = read_kind(label)
   written = operators.split(',').list().filter(part => not words.split(part).is_empty())
   if written.is_empty() { fail Flaw.no_operators }
   for part in written {
-    entry = read_entry(part.trim(), kind, level)
+    entry = read_entry(part.trim(), kind, level, heard)
     if table.entries.size == max_operators { fail Flaw.too_many }
-    if table.entries.any(other => other.name == entry.name) { fail Flaw.name_taken(entry.name) }
+    if table.entries.any(other => heard(other.name) == heard(entry.name)) {
+      fail Flaw.name_taken(entry.name)
+    }
+
     check_symbol(table, entry)
     if not table.add(entry) { panic("a new name on a level of its own kind always fits") }
   }
@@ -79,13 +91,13 @@ fn read_kind(label: Str) -> Kind {
   Kind.from_name(word) else fail Flaw.unknown_kind
 }
 
-fn read_entry(written: Str, kind: Kind, level: Int) -> Entry {
+fn read_entry(written: Str, kind: Kind, level: Int, heard: fn(Str) -> Text) -> Entry {
   var parts = words.split(written)
   symbol = if words.is_symbol(parts[parts.size - 1]) { parts.pop() } else { none }
   name = parts.join(" ")
-  if parts.is_empty() { fail Flaw.unnamed(written) }
+  if heard(name).is_empty() { fail Flaw.unnamed(written) }
   if parts.any(part => words.is_symbol(part)) { fail Flaw.symbol_inside_name(written) }
-  if parts.any(part => value_names.has(part)) { fail Flaw.names_a_value(name) }
+  if heard(name).words().list().any(word => value_names.has(word)) { fail Flaw.names_a_value(name) }
   if written.has('(') or written.has(')') { fail Flaw.brackets(name) }
   Entry { name, symbol, kind, level }
 }
@@ -105,14 +117,16 @@ fn check_symbol(table: Table, entry: Entry) {
 
 // Finds two operators that, said one after the other, could be taken for `entry`. With "is", "not"
 // and "is not" in one table, "x is not y" would have two groupings.
-fn second_reading(table: Table, entry: Entry) -> Flaw? {
+fn second_reading(table: Table, entry: Entry, heard: fn(Str) -> Text) -> Flaw? {
+  whole = "{heard(entry.name)} "
   for first in table.entries {
     if not come_in_one_place(first, entry) { continue }
-    rest = "{entry.name} ".strip_prefix("{first.name} ") else continue
+    rest = whole.strip_prefix("{heard(first.name)} ") else continue
     if rest.is_empty() { continue }
     for second in table.entries {
       can_follow = first.operator().takes_right_value() == (second.kind == :prefix)
-      sounds_alike = rest.starts_with("{second.name} ") or "{second.name} ".starts_with(rest)
+      next = "{heard(second.name)} "
+      sounds_alike = rest.starts_with(next) or next.starts_with(rest)
       if can_follow and sounds_alike { return :heard_two_ways(entry.name, first.name, second.name) }
     }
   }

@@ -173,3 +173,19 @@ test "links never mix up two languages' answers, or lose any" (changes: Changes)
     }
   }
 }
+
+test "a table, link or sheet whose underscores were never checked still opens" {
+  source = "language: Old\nprefix: x_or\npostfix: bit_and, bit and"
+  learner = open_tab("/", browser: "learner")
+  follow(learner, "/#table={table_link.pack(source)}")
+  answer_survey(learner, [])
+  learner.click("Learners")
+
+  designer = open_with(source)
+  designer.click("Learners")
+  designer.type(css("#sheets"), copy_sheet(learner).join("\n"))
+  designer.click("Add these answers")
+  expect designer.texts(css(".roster small"))[1] == "2 of 2 questions answered"
+  for target in ["Table", "Save table"] { designer.click(target) }
+  expect text_of(designer, "#table-problem").starts_with("Line 2: rename “x_or”")
+}
