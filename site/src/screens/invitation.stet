@@ -67,7 +67,7 @@ view Offer(table: Table, text: Str) {
     </p>
     if @would_start_afresh {
       <p id="afresh">
-        "This is another language than {saved.table.language}, so you’ll start afresh, as a new learner with no answers. {saved.learner.name} stays listed at Learners, with every answer."
+        "This is a different language from {saved.table.language}, so you’ll start afresh, as a new learner with no answers. {saved.learner.name} stays listed at Learners, with every answer."
       </p>
     }
     if @would_replace_work {

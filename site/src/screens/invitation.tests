@@ -59,7 +59,7 @@ test "a link to another language starts a learner afresh, and one to a revised t
   about_sprout = copy_sheet(tab)
   tab.visit(link_to(Preset.c.text))
   expect text_of(tab, "#afresh")
-    == "This is another language than Sprout, so you’ll start afresh, as a new learner with no answers. Learner 1 stays listed at Learners, with every answer."
+    == "This is a different language from Sprout, so you’ll start afresh, as a new learner with no answers. Learner 1 stays listed at Learners, with every answer."
   tab.click("Start the questions")
   expect text_of(tab, "h2") == "Question 1 of 72"
   first = asked(tab)

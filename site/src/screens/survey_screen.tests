@@ -185,3 +185,14 @@ test "Ranking in another tab makes an answer final, once that tab is showing" {
   for key in ["u", "1", "u"] { tab.press(key) }
   expect heard(tab) == answers_are_final and text_of(tab, "h2") == "Question 3 of 35"
 }
+
+test "with storage full, Ranking still opens, and ends Undo until the page is closed" {
+  tab = open_with(two_operators)
+  tab.press("2")
+  tab.set_storage_full(true)
+  tab.click("Ranking")
+  expect tab.is_visible("Table: “negative” goes before “squared”.")
+  tab.click("Questions")
+  tab.press("u")
+  expect heard(tab) == answers_are_final
+}
