@@ -107,7 +107,7 @@ pub proof fn drill_changes_no_reaction(
 }
 
 // Ranking tells a pair's rule once there's a belief about it, and Drill with each verdict. The
-// answers up to then are final, and whatever follows them changes nothing that's reported of it.
+// answers up to then are final, and whatever follows them can't change how the learner reacted.
 pub proof fn being_told_fixes_a_reaction(told: [Answer], later: [Answer], pair: Pair) {
   require believed_order(told, pair) is not none or was_drilled(told, pair)
   require told.is_prefix_of(later)
