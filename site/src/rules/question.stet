@@ -168,7 +168,7 @@ pub fn questions_in(table: Table) -> List<Question> {
   questions
 }
 
-proof fn share_no_question(pairs: [Pair]) {
+pub proof fn share_no_question(pairs: [Pair]) {
   require has_no_pair_twice(pairs)
   claim pairs.flat_map(it => it.questions()).all_distinct(question => question)
 
