@@ -1,10 +1,10 @@
 // What the page keeps in the browser: the table, and everyone's answers.
 import storage
 import ./rules/answer { Answer }
-import ./rules/operators { Table }
 import ./rules/presets { Preset }
 import ./rules/question { Question, Side }
 import ./rules/roster { Learner, Merge, Roster, Stage }
+import ./rules/round { Plan }
 import ./rules/table_text
 
 // The two are saved apart, so that a table that can't be read doesn't cost anyone their answers.
@@ -14,7 +14,8 @@ var empty_roster = Roster(new_id())
 live roster_slot = storage.slot("learners", @empty_roster)
 
 pub live table_source = @table_slot.value
-pub live table = table_or_default(@table_slot.value)
+pub live plan = plan_or_default(@table_slot.value)
+pub live table = @plan.table
 pub live learners = @roster_slot.value.learners
 pub live learner = @roster_slot.value.current()
 
@@ -23,7 +24,7 @@ pub live learner = @roster_slot.value.current()
 pub live is_table_stored = not @table_slot.has_failed
 pub live are_answers_stored = not @roster_slot.has_failed
 
-fn table_or_default(text: Str) -> Table {
+fn plan_or_default(text: Str) -> Plan {
   table_text.reopen(text) catch _ {
     table_text.read(Preset.sprout.text) catch _ { panic("a preset is a valid table") }
   }
@@ -37,7 +38,7 @@ pub fn set_table(text: Str) {
 
 // Takes the table from a link. Answers about another language mustn't count for it.
 pub fn accept_table(text: Str) {
-  offered = table_text.reopen(text)
+  offered = table_text.reopen(text).table
   @table_slot.read_again()
   if not offered.is_same_language(@table) {
     id = new_id()

@@ -13,7 +13,7 @@ const sample = """
   postfix: if possible ?
   """
 
-fn parsed(text: Str) -> Expression { read(table_text.read(sample), text) }
+fn parsed(text: Str) -> Expression { read(table_text.read(sample).table, text) }
 
 test "an expression is bracketed by levels and directions" {
   expect parsed("a plus b times c minus d").bracketed() == "(a plus (b times c)) minus d"
@@ -89,7 +89,7 @@ fn pratt(table: Table, edit tokens: List<Text>, limit: Int) -> Text {
 
 test "any table groups any expression as a Pratt parser does" (kinds: [Kind; 4], picks: List<u8>) {
   lines = List.filled_by(4, n => "{kinds[n].name}: first{n}, second{n}")
-  table = table_text.read(lines.join("\n")) catch _ { return }
+  table = table_text.read(lines.join("\n")).table catch _ { return }
   expression = expression_of(table, picks)
   if expression.operators.is_empty() { return }
   var tokens = words.split(expression.spoken())
@@ -97,7 +97,7 @@ test "any table groups any expression as a Pratt parser does" (kinds: [Kind; 4],
 }
 
 test "the steps that a listener hears are the grouping that the brackets show" (picks: List<u8>) {
-  expression = expression_of(table_text.read(sample), picks)
+  expression = expression_of(table_text.read(sample).table, picks)
   var results = List<Text>()
   for step in expression.steps() {
     var spelled_out: Text = step
@@ -113,7 +113,7 @@ test "the steps that a listener hears are the grouping that the brackets show" (
 }
 
 test "an expression reads back the same from its words and from its symbols" (picks: List<u8>) {
-  expression = expression_of(table_text.read(sample), picks)
+  expression = expression_of(table_text.read(sample).table, picks)
   expect parsed(expression.spoken()) == expression and parsed(expression.in_code()) == expression
 }
 
@@ -143,7 +143,7 @@ test "under a table that's accepted, a spoken expression can be heard in only on
   var accepted = 0
   for choice in choices_of_three(lines.size) {
     if not choice.is_sorted() { continue }
-    table = table_text.read(choice.map(at => lines[at]).join("\n")) catch _ { continue }
+    table = table_text.read(choice.map(at => lines[at]).join("\n")).table catch _ { continue }
     accepted += 1
     for picks in choices_of_three(3) {
       expression = expression_of(table, picks)

@@ -1,11 +1,14 @@
 import ./answer { Answer }
 import ./operators { Table }
 import ./question { Question, Side, questions_in }
+import ./round { Plan }
 import ./table_text
 
-pub fn table_of(text: Str) -> Table {
+pub fn plan_of(text: Str) -> Plan {
   table_text.read(text) catch problem { panic("{problem.message()}") }
 }
+
+pub fn table_of(text: Str) -> Table { plan_of(text).table }
 
 pub fn question_in(table: Table, spoken: Str) -> Question {
   questions_in(table).first_where(it => it.spoken() == spoken) else panic("no question is {spoken}")

@@ -59,4 +59,4 @@ const smalltalk_text = """
   left: times *, plus +, less than <, equals =
   """
 
-expect Preset.all.all(preset => table_text.read(preset.text).language == preset.label)
+expect Preset.all.all(preset => table_text.read(preset.text).table.language == preset.label)

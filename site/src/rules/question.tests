@@ -1,7 +1,7 @@
-import ./table_text
+import ./helpers { table_of }
 
 test "a table has one question for each way that two operators can want the same value" {
-  table = table_text.read("postfix: squared\nprefix: negative\nright: to\nleft: plus\nprefix: not")
+  table = table_of("postfix: squared\nprefix: negative\nright: to\nleft: plus\nprefix: not")
   expect questions_in(table).map(it => "{it.spoken()}: {it.part(it.correct())}") == [
     "negative y squared: y squared",
     "x to y squared: y squared",

@@ -41,7 +41,9 @@ const awkward_words: List<Text> = [
 test "sheets read back whatever the operators are called" (names: [[u8; 2]; 3], chosen: Side?) {
   called =
     names.map(picks => picks.map(at => awkward_words[Int(at) % awkward_words.size]).join(" "))
-  table = table_text.read("prefix: {called[0]}\nleft: {called[1]}\npostfix: {called[2]}") catch _ {
+  table = table_text.read(
+    "prefix: {called[0]}\nleft: {called[1]}\npostfix: {called[2]}"
+  ).table catch _ {
     return
   }
 

@@ -1,10 +1,13 @@
 // Reads a table from plain text, which has a line for each level, from the one that goes first.
+// The lines that set its short round may go anywhere.
 //
 //     language: Sprout
 //     prefix: negative -
 //     left: times *, divided by /
+//     ask: negative, times
 import unicode
 import ./operators { Entry, Kind, Table }
+import ./round { Plan, Request }
 import ./words
 
 // The number of questions grows as the square of this, and a link can carry any table.
@@ -30,27 +33,40 @@ pub type Flaw =
   | heard_two_ways(name: Text, first: Text, second: Text)
   | too_many
   | nothing_to_ask
+  | unknown_round
+  | unknown_name(name: Text)
+  | named_twice(name: Text)
+  | takes_no_pair(Request)
 
 // Lines count from 1. A flaw of the whole table has no line.
 pub data Problem { line: Int?, flaw: Flaw }
 
 // Names are checked as a listener gets them, to whom an underscore may be a space.
-pub fn read(text: Str) -> Table {
-  read_with(text, heard: name => name.replace("_", " ").words().list().join(" "))
-}
+fn as_heard(name: Str) -> Text { name.replace("_", " ").words().list().join(" ") }
+
+pub fn read(text: Str) -> Plan { read_with(text, heard: as_heard) }
 
 // Reads a table that has been saved, or put in a link. Its underscores may never have been checked,
 // and it has to open all the same, since there may be answers about it.
-pub fn reopen(text: Str) -> Table { read_with(text, heard: name => "{name}") }
+pub fn reopen(text: Str) -> Plan { read_with(text, heard: name => "{name}") }
 
-fn read_with(text: Str, heard: fn(Str) -> Text) -> Table {
-  var table = Table("your language"), level_lines = List<Int>()
+// A line that sets the round. It's read last, since it may name operators that come after it.
+data RoundLine { number: Int, is_ask: Bool, rest: Text }
+
+fn read_with(text: Str, heard: fn(Str) -> Text) -> Plan {
+  var table = Table("your language"), level_lines = List<Int>(), round_lines = List<RoundLine>()
   for index, line in text.lines() {
     if words.split(line).is_empty() { continue }
     (label, rest) = line.cut(':')
-    if unicode.name_key(label) == "language" {
+    word = unicode.name_key(label)
+    if word == "language" {
       name = unicode.trim(rest else "")
       if not name.is_empty() { table.rename(name) }
+      continue
+    }
+
+    if word is "round" | "ask" {
+      round_lines.push(RoundLine { number: index + 1, is_ask: word == "ask", rest: rest else "" })
       continue
     }
 
@@ -65,15 +81,58 @@ fn read_with(text: Str, heard: fn(Str) -> Text) -> Table {
     fail Problem { line: level_lines[entry.level - 1], flaw }
   }
 
+  plan = read_round(table, round_lines)
   if not has_a_question(table) { fail Problem { line: none, flaw: :nothing_to_ask } }
-  table
+  plan
+}
+
+fn read_round(table: Table, lines: [RoundLine]) -> Plan {
+  var requests = List<Request>()
+  for line in lines {
+    request = read_request(table, line) catch flaw { fail Problem { line: line.number, flaw } }
+    requests.push(request)
+  }
+
+  plan = Plan(table, requests)
+  for at, request in requests {
+    if not plan.round.any(pair => request.takes(table, pair)) {
+      fail Problem { line: lines[at].number, flaw: :takes_no_pair(request) }
+    }
+  }
+
+  plan
+}
+
+// Its names match as they're heard, even in a table that's reopened, or it would lose its round.
+fn read_request(table: Table, line: RoundLine) -> Request {
+  if not line.is_ask {
+    if words.split(line.rest) != ["levels"] { fail Flaw.unknown_round }
+    return :levels
+  }
+
+  var names = List<Text>()
+  for part in split_at_commas(line.rest) {
+    name = words.split(part).join(" ")
+    wanted = as_heard(name)
+    entry = table.entries.first_where(it => as_heard(it.name) == wanted)
+      else fail Flaw.unknown_name(part.trim())
+
+    if names.has(entry.name) { fail Flaw.named_twice(name) }
+    names.push(entry.name)
+  }
+
+  :ask(names)
+}
+
+fn split_at_commas(operators: Str) -> List<Str> {
+  written = operators.split(',').list().filter(part => not words.split(part).is_empty())
+  if written.is_empty() { fail Flaw.no_operators }
+  written
 }
 
 fn add_level(edit table: Table, level: Int, label: Str, operators: Str, heard: fn(Str) -> Text) {
   kind = read_kind(label)
-  written = operators.split(',').list().filter(part => not words.split(part).is_empty())
-  if written.is_empty() { fail Flaw.no_operators }
-  for part in written {
+  for part in split_at_commas(operators) {
     entry = read_entry(part.trim(), kind, level, heard)
     if table.entries.size == max_operators { fail Flaw.too_many }
     if table.entries.any(other => heard(other.name) == heard(entry.name)) {
@@ -159,5 +218,12 @@ fn explain(flaw: Flaw) -> Text {
       "“{name}” could be heard as “{first}” followed by “{second}”. Rename one of them."
     :too_many => "a table can have up to {max_operators} operators."
     :nothing_to_ask => "There’s nothing to ask yet. Add a line such as “left: plus, minus”."
+    :unknown_round => "only “levels” can follow “round:”. To pick operators, use “ask:”."
+    :unknown_name(name) => "no operator in the table is named “{name}”."
+    :named_twice(name) => "“{name}” is named twice. For a run of it, give it a line of its own."
+    :takes_no_pair(:levels) =>
+      "this takes no pair, since it needs two levels that can meet, or a right level."
+    :takes_no_pair(:ask(_)) =>
+      "this takes no pair, since two prefix operators never meet, nor do two postfix ones."
   }
 }

@@ -1,11 +1,15 @@
+import ./presets { Preset }
+import ./question { questions_in }
+
 fn problem_in(text: Str) -> Text {
   _ = read(text) catch problem { return problem.message() }
   "none"
 }
 
 test "a table is read a level at a time, whatever its spacing and capitals" {
-  table =
-    read("Language: Tiny 2\r\n\r\n PREFIX : Negative-\r\nleft: times *,  Divided  By /,\nright: to")
+  table = read(
+    "Language: Tiny 2\r\n\r\n PREFIX : Negative-\r\nleft: times *,  Divided  By /,\nright: to"
+  ).table
   expect table.language == "Tiny 2"
   expect table.levels() == [
     [Entry { name: "negative", symbol: "-", kind: :prefix, level: 1 }],
@@ -27,7 +31,7 @@ test "every operator that's written gets its line's kind and level" (levels: Lis
     expected += names.map(name => Entry { name, kind, level })
   }
 
-  expect read(lines.join("\n")).entries == expected
+  expect read(lines.join("\n")).table.entries == expected
 }
 
 test "a line that can't be read is refused by its number" {
@@ -83,13 +87,15 @@ test "a table needs two operators that can want the same value" {
 
 test "a table can have 60 operators, and no more" {
   full = List.filled_by(60, n => "left: op{n}").join("\n")
-  expect read(full).entries.size == 60
+  expect read(full).table.entries.size == 60
   expect read("{full}\nleft: more") fails Problem { line: 61, flaw: :too_many }
 }
 
 test "any text is read or refused, without a panic" (text: Text) {
   _ = problem_in(text)
   _ = problem_in("left: {text}")
+  _ = problem_in("left: plus\nask: {text}")
+  _ = problem_in("left: plus\nround: {text}")
 }
 
 test "a line's label may have the invisible spaces that its names may" {
@@ -136,6 +142,72 @@ test "a table is judged as it would be with spaces for its underscores" (lines: 
 
   text = List.filled_by(lines.size, at => "{lines[at].0.name}: {names[at]}").join("\n")
   expect refused_line(text) == refused_line(text.replace("_", " "))
-  table = read(text) catch _ { return }
+  table = read(text).table catch _ { return }
   expect table.entries.map(entry => entry.name) == names.map(name => "{name.trim()}")
+}
+
+fn round_size(text: Str) -> Int { read(text).round_questions().size }
+
+test "the round's lines go anywhere, and each question is in the round once" {
+  text = "ask: bit_and, equals, and\n{Preset.c.text}"
+  expect round_size(text) == 6 and reopen(text) == read(text)
+  more = "{text}\nask: equals, bit and\nask: plus"
+  expect round_size(more) == 7 and round_size("{more}\nround: levels") == 18
+  expect round_size("{Preset.c.text}\nround: levels") == 15
+  expect round_size("{Preset.sprout.text}\nask: negative, not, plus") == 2
+  expect round_size("right: power\nround: levels\nround: levels") == 1
+
+  plan = read("left: times\nprefix: negative\nprefix: not\nleft: and\nround: levels")
+  expect plan.round_questions().size == 4 and questions_in(plan.table).size == 8
+}
+
+test "the round's lines are read whatever their spacing, capitals and accents" {
+  levels = "left: bit_and\nleft: élevé\nleft: or"
+  expect read("{levels}\n ASK :\u{a0}Bit  And,, e\u{301}leve\u{301},\r\n\u{a0}Round:LEVELS ")
+    == read("{levels}\nask: bit_and, élevé\nround: levels")
+  expect round_size("{levels}\nask: Bit  And, e\u{301}leve\u{301}") == 2
+}
+
+test "a line of the round is refused by its number, and with the reason" {
+  never_meet = "this takes no pair, since two prefix operators never meet, nor do two postfix ones."
+  not_levels = "only “levels” can follow “round:”. To pick operators, use “ask:”."
+  for (line, reason) in [
+    ("ask: plus, modulo", "no operator in the table is named “modulo”."),
+    ("ask: plus +, times", "no operator in the table is named “plus +”."),
+    ("ask: plus, plus", "“plus” is named twice. For a run of it, give it a line of its own."),
+    ("ask: plus, plus_", "“plus_” is named twice. For a run of it, give it a line of its own."),
+    ("ask: negative, not", never_meet),
+    ("ask: not", never_meet),
+    ("ask:", "name at least one operator after the colon."),
+    ("round: short", not_levels),
+    ("round: levels, plus", not_levels),
+    ("round:", not_levels),
+  ] {
+    expect problem_in("{Preset.sprout.text}\n{line}") == "Line 9: {reason}"
+    expect problem_in("round: levels\n\n{line}\n{Preset.sprout.text}") == "Line 3: {reason}"
+  }
+
+  expect problem_in("left: plus, minus\nround: levels")
+    == "Line 2: this takes no pair, since it needs two levels that can meet, or a right level."
+}
+
+test "a level's mistake keeps its line's number when the round's lines come before it" {
+  expect read("ask: is\nprefix: not\nround: levels\nleft: is, is not") fails Problem { line: 4, .. }
+}
+
+type RoundLines = List<(u8, u8)> where it.size <= 5
+
+test "the round's lines leave the table as it is, wherever they go" (added: RoundLines) {
+  preset = each(Preset.all)
+  table = read(preset.text).table
+  var lines = preset.text.lines().map(line => "{line}")
+  for (place, pick) in added {
+    name = table.entries[Int(pick) % table.entries.size].name
+    line = if name is "times" { "round: levels" } else { "ask: times, {name}" }
+    lines.insert(Int(place) % (lines.size + 1), line)
+  }
+
+  plan = read(lines.join("\n"))
+  expect plan.table == table and plan.has_round() == not added.is_empty()
+  expect reopen(lines.join("\n")) == plan
 }

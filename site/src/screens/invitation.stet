@@ -31,7 +31,7 @@ pub view InviteLearners() {
 // Following a link changes nothing until the person agrees.
 pub view InvitationScreen(packed: Str) {
   live text = table_link.unpack(packed) else ""
-  live table: Table? = table_text.reopen(@text) catch _ { none }
+  live table: Table? = table_text.reopen(@text).table catch _ { none }
 
   if @table is some(table) {
     <Screen
