@@ -56,6 +56,10 @@ pub data Pair { first: Entry, second: Entry }
 
 pub fn Pair.is_repeat(self) -> Bool { @first == @second }
 
+pub fn Pair.spoken(self) -> Text {
+  if @is_repeat() { "a run of “{@first.name}”" } else { "“{@first.name}” and “{@second.name}”" }
+}
+
 // The question that has `first` on the left, if they can stand that way round.
 pub fn Pair.forward(self) -> Question? { question_of(@first, @second) }
 

@@ -7,6 +7,7 @@
 //     ask: negative, times
 import unicode
 import ./operators { Entry, Kind, Table }
+import ./question { questions_in }
 import ./round { Plan, Request }
 import ./words
 
@@ -191,6 +192,17 @@ fn second_reading(table: Table, entry: Entry, heard: fn(Str) -> Text) -> Flaw? {
   }
 
   none
+}
+
+// Designers are told of `round: levels` if their table has more questions than this.
+const many_questions = 40
+
+// How many questions `round: levels` would take, if it's worth suggesting and could be saved.
+pub fn suggested_round_size(text: Str) -> Int? {
+  plan = read(text) catch _ { return none }
+  if plan.has_round() or questions_in(plan.table).size <= many_questions { return none }
+  suggested = read("{text}\nround: levels") catch _ { return none }
+  suggested.round_questions().size
 }
 
 fn has_a_question(table: Table) -> Bool {

@@ -1,5 +1,4 @@
 import ./presets { Preset }
-import ./question { questions_in }
 
 fn problem_in(text: Str) -> Text {
   _ = read(text) catch problem { return problem.message() }
@@ -210,4 +209,13 @@ test "the round's lines leave the table as it is, wherever they go" (added: Roun
   plan = read(lines.join("\n"))
   expect plan.table == table and plan.has_round() == not added.is_empty()
   expect reopen(lines.join("\n")) == plan
+}
+
+test "a round of levels is suggested for over 40 questions, if there's no round and it's accepted" {
+  forty = "prefix: a, b, c, d, e\npostfix: f, g, h, i, j, k, l, m"
+  forty_two = "prefix: a, b, c, d, e, f\npostfix: g, h, i, j, k, l, m"
+  expect suggested_round_size(forty) is none and suggested_round_size(forty_two) == 1
+  expect suggested_round_size("{forty_two}\nask: a, g") is none
+  expect suggested_round_size("left: a, b, c, d, e, f, g") is none
+  expect suggested_round_size("right: a, b, c, d, e, f, g") == 1
 }

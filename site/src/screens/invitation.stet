@@ -4,9 +4,9 @@ import browser
 import router
 import ../parts/copying { CopyButton }
 import ../parts/screen { Screen }
-import ../rules/operators { Table }
 import ../rules/presets { Preset }
 import ../rules/question { questions_in }
+import ../rules/round { Plan }
 import ../rules/table_link
 import ../rules/table_text
 import ../saved
@@ -31,14 +31,14 @@ pub view InviteLearners() {
 // Following a link changes nothing until the person agrees.
 pub view InvitationScreen(packed: Str) {
   live text = table_link.unpack(packed) else ""
-  live table: Table? = table_text.reopen(@text).table catch _ { none }
+  live plan: Plan? = table_text.reopen(@text) catch _ { none }
 
-  if @table is some(table) {
+  if @plan is some(plan) {
     <Screen
-      title="Try the operators of {table.language}"
+      title="Try the operators of {plan.table.language}"
       lead="Its designers want to know how you’d expect its expressions to group."
     >
-      <Offer table={table} text={@text}/>
+      <Offer plan={plan} text={@text}/>
     </Screen>
   } else {
     <Screen
@@ -50,11 +50,18 @@ pub view InvitationScreen(packed: Str) {
   }
 }
 
-view Offer(table: Table, text: Str) {
+fn length_of(plan: Plan) -> Text {
+  total = questions_in(plan.table).size
+  first = if plan.has_round() { plan.round_questions().size } else { total }
+  length = "It takes {first.with_noun("short question", "short questions")}, with no time limit, and you can stop whenever you like."
+  if first == total { length } else { "{length} More questions after those are optional." }
+}
+
+view Offer(plan: Plan, text: Str) {
   live would_replace_work =
     saved.table_source != text and not Preset.all.any(it => it.text == saved.table_source)
   live would_start_afresh =
-    not table.is_same_language(saved.table) and not saved.learner.answers.is_empty()
+    not plan.table.is_same_language(saved.table) and not saved.learner.answers.is_empty()
 
   fn accept() {
     saved.accept_table(text) catch _ { panic("only a table that can be read is offered") }
@@ -62,9 +69,7 @@ view Offer(table: Table, text: Str) {
   }
 
   <div class="card stack">
-    <p id="offer">
-      "It takes {questions_in(table).size.with_noun("short question", "short questions")}, with no time limit, and you can stop whenever you like."
-    </p>
+    <p id="offer">{length_of(plan)}</p>
     if @would_start_afresh {
       <p id="afresh">
         "This is a different language from {saved.table.language}, so you’ll start afresh, as a new learner with no answers. {saved.learner.name} stays listed at Learners, with every answer."

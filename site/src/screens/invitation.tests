@@ -189,3 +189,16 @@ test "a table, link or sheet whose underscores were never checked still opens" {
   for target in ["Table", "Save table"] { designer.click(target) }
   expect text_of(designer, "#table-problem").starts_with("Line 2: rename “x_or”")
 }
+
+fn offer_of(source: Str) -> Text {
+  text_of(open_tab(link_to(source), browser: "learner"), "#offer")
+}
+
+test "a link gives its round's number of questions, and says that more are optional if there are any" {
+  terms = "short questions, with no time limit, and you can stop whenever you like."
+  optional = "More questions after those are optional."
+  expect offer_of("{Preset.sprout.text}\nround: levels") == "It takes 9 {terms} {optional}"
+  expect offer_of("ask: bit_and, equals, and\n{Preset.c.text}") == "It takes 6 {terms} {optional}"
+  expect offer_of("right: times\nright: plus\nround: levels") == "It takes 4 {terms}"
+  expect offer_of(Preset.sprout.text) == "It takes 35 {terms}"
+}

@@ -14,6 +14,10 @@ textarea { min-height: 13rem; font-family: ui-monospace, monospace; line-height:
 .levels b { font: 700 1.15rem var(--font-heading); }
 .levels small { display: block; color: var(--muted-foreground); }
 
+.round-pairs { columns: 15rem; margin: 0; padding: 0.75rem 1rem 0.75rem 2.25rem; }
+.round-pairs li { margin: 0; padding-block: 0.15rem; break-inside: avoid; }
+#round-help { margin: 0; }
+
 @media (max-width: 46rem) {
   .workbench { grid-template-columns: minmax(0, 1fr); }
 }

@@ -25,6 +25,7 @@ pub view TableScreen() {
       <Editor/>
       <Levels/>
     </div>
+    <ShortRound/>
     <TryExpression/>
     <InviteLearners/>
   </Screen>
@@ -127,7 +128,9 @@ fn summary() -> Text {
   operator_count = saved.table.entries.size.with_noun("operator", "operators")
   level_count = saved.table.levels().size.with_noun("level", "levels")
   question_count = questions_in(saved.table).size.with_noun("question", "questions")
-  "{operator_count} on {level_count}, for {question_count}"
+  whole = "{operator_count} on {level_count}, for {question_count}"
+  if not saved.plan.has_round() { return whole }
+  "{whole}, with {saved.plan.round_questions().size.with_commas()} in the short round"
 }
 
 view Levels() {
@@ -142,6 +145,38 @@ view Levels() {
       }
     </ol>
     <p class="hint">"Answers are kept when the table changes, and are judged by the new one."</p>
+  </section>
+}
+
+view ShortRound() {
+  live question_count = saved.plan.round_questions().size.with_noun("question", "questions")
+  live suggested_size = table_text.suggested_round_size(saved.table_source)
+
+  <section aria-labelledby="round-heading">
+    <h2 id="round-heading">"A short round"</h2>
+    if saved.plan.has_round() {
+      <p id="round-size">"Learners are first asked {@question_count}, about:"</p>
+      <ul class="round-pairs card">
+        for at, pair in saved.plan.round key at { <li>{pair.spoken()}</li> }
+      </ul>
+    }
+    if @suggested_size is some(size) {
+      <p id="suggestion" class="alert">
+        "This table has a lot of questions. Add the line “round: levels” for a short round of {size.with_noun("question", "questions")}."
+      </p>
+    }
+    <p>
+      "Everyone answers the round first, and the other questions are optional. To set it, put either of these lines anywhere in the table, or several of them."
+    </p>
+    <ul id="round-help">
+      <li>
+        "“round: levels” pairs the first operator of each level with that of the nearest earlier level that it can meet, and of the nearest later one. A right level also gets a run of its first operator."
+      </li>
+      <li>
+        "“ask: equals, bit and, and” takes every two of the named operators that can meet. With just one name, it takes a run of that operator."
+      </li>
+    </ul>
+    <p class="hint">"Two prefix operators never meet, nor do two postfix ones."</p>
   </section>
 }
 

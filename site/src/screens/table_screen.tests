@@ -1,5 +1,5 @@
 import json
-import test_tabs { css, open_tab }
+import test_tabs { BrowserTab, css, open_tab }
 import ../helpers { answer_survey, heard, open_with, text_of }
 
 with test_tabs
@@ -155,4 +155,48 @@ test "a name with an underscore is checked as it's heard, and asked as it was ty
   }
 
   expect questions.has("x bit_and y plus z")
+}
+
+fn save(tab: BrowserTab, text: Str) {
+  tab.type(field, text)
+  tab.click("Save table")
+}
+
+test "a round is counted, announced and listed" {
+  tab = open_tab("/?screen=table")
+  expect tab.count(css("#round-size, .round-pairs, #suggestion")) == 0
+  help = tab.texts(css("#round-help li"))
+  expect help[0].starts_with("“round: levels” pairs") and help[1].starts_with("“ask: equals,")
+
+  save(tab, "{Preset.sprout.text}\nround: levels")
+  counts = "7 operators on 7 levels, for 35 questions, with 9 in the short round."
+  expect heard(tab) == "Saved. Sprout has {counts}" and text_of(tab, "#summary") == counts
+  expect text_of(tab, "#round-size") == "Learners are first asked 9 questions, about:"
+  expect tab.texts(css(".round-pairs li")) == [
+    "a run of “power”", "“power” and “negative”", "“negative” and “times”", "“times” and “plus”",
+    "“plus” and “equals”", "“equals” and “not”", "“not” and “and”",
+  ]
+}
+
+test "a long table gets a suggestion, until it has a round" {
+  tab = open_tab("/?screen=table")
+  for target in ["C", "Save table"] { tab.click(target) }
+  expect text_of(tab, "#suggestion")
+    == "This table has a lot of questions. Add the line “round: levels” for a short round of 15 questions."
+
+  save(tab, "ask: bit_and, equals, and\n{Preset.c.text}")
+  tab.reload()
+  expect text_of(tab, "#summary").ends_with("72 questions, with 6 in the short round.")
+  expect tab.count(css("#suggestion")) == 0
+  save(tab, "{tab.value(field)}\nask: equals, bit and\nask: plus")
+  expect heard(tab).ends_with("with 7 in the short round.")
+  save(tab, "{tab.value(field)}\nround: levels")
+  expect heard(tab).ends_with("with 18 in the short round.")
+}
+
+test "a table whose round has a mistake isn't saved" {
+  tab = open_tab("/?screen=table")
+  save(tab, "{Preset.sprout.text}\nask: plus, modulo")
+  expect heard(tab) == "Not saved. Line 9: no operator in the table is named “modulo”."
+  expect text_of(tab, "#summary") == "7 operators on 7 levels, for 35 questions."
 }
