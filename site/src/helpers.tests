@@ -1,8 +1,11 @@
 import json
 import test_tabs { BrowserTab, css, open_tab }
+import ./rules/presets { Preset }
 
 pub const answers_are_final =
   "Your answers so far are final, since Ranking or Drill may have given the table away."
+
+pub const sprout_round = "{Preset.sprout.text}\nround: levels"
 
 pub fn open_with(table: Str) -> BrowserTab {
   tab = open_tab("/")

@@ -8,6 +8,7 @@ import ./operators { Table }
 import ./question { Pair, Question, questions_in }
 import ./ranking { Reach }
 import ./roster { Learner }
+import ./round { Plan }
 
 // A pair isn't asked the other way round within this many questions, or one would just echo the
 // other.
@@ -16,18 +17,32 @@ const echo_distance = 2
 // Why a question might be asked next, from the best reason to the worst.
 type Priority = completes_a_pair | heads_against_the_table | fresh | would_be_an_echo
 
-// Most people won't answer them all, so the questions that tell the most come first. `seed` gives
-// each learner their own order among the rest.
-pub fn next_question(table: Table, answers: [Answer], seed: Int) -> Question? {
-  claim if result is some(question) { questions_in(table).has(question) }
+// Most people won't answer them all, so the short round comes first, and within it or after it, the
+// questions that tell the most. `seed` gives each learner their own order among the rest.
+pub fn next_question(plan: Plan, answers: [Answer], seed: Int) -> Question? {
+  claim if result is some(question) { questions_in(plan.table).has(question) }
   claim if result is some(question) { not is_answered(answers, question) }
-  claim (result is none) == questions_in(table).all(question => is_answered(answers, question))
+  claim (result is none) == questions_in(plan.table).all(question => is_answered(answers, question))
 
+  // While a question of the round is unanswered, none is asked from outside it.
+  claim if is_in_the_round(plan, answers) {
+    result is some(question) and plan.round_questions().has(question)
+  }
+
+  table = plan.table
   reach = Reach(table.operators(), links_in(beliefs_in(answers, table)))
-  var open = questions_in(table).filter(question => not is_answered(answers, question))
+  var open = plan.round_questions().filter(question => not is_answered(answers, question))
+  if open.is_empty() {
+    open = questions_in(table).filter(question => not is_answered(answers, question))
+  }
+
   var shuffler = random.new(seed)
   shuffler.shuffle(edit open)
   open.min_by(question => (Int(priority_of(question, answers, reach)), level_gap(question)))
+}
+
+spec fn is_in_the_round(plan: Plan, answers: [Answer]) -> Bool {
+  plan.round_questions().any(question => not is_answered(answers, question))
 }
 
 fn priority_of(question: Question, answers: [Answer], reach: Reach) -> Priority {
@@ -63,8 +78,19 @@ fn level_gap(question: Question) -> Int {
 
 pub data Progress { answered: Int, total: Int }
 
+pub fn Progress.is_complete(self) -> Bool { @answered == @total }
+
 pub fn progress(table: Table, answers: [Answer]) -> Progress {
-  questions = questions_in(table)
+  progress_through(questions_in(table), answers)
+}
+
+pub fn round_progress(plan: Plan, answers: [Answer]) -> Progress {
+  claim result.is_complete() == not is_in_the_round(plan, answers)
+
+  progress_through(plan.round_questions(), answers)
+}
+
+fn progress_through(questions: [Question], answers: [Answer]) -> Progress {
   Progress { answered: questions.count(it => is_answered(answers, it)), total: questions.size }
 }
 

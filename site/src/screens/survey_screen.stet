@@ -6,11 +6,14 @@ import ../parts/screen { Screen }
 import ../rules/presets { Preset }
 import ../rules/question { Side }
 import ../rules/reply { Reply }
-import ../rules/survey
+import ../rules/survey { Progress }
 import ../saved
 
-live question = survey.next_question(saved.table, saved.learner.answers, seed: saved.learner.id)
+live question = survey.next_question(saved.plan, saved.learner.answers, seed: saved.learner.id)
 live progress = survey.progress(saved.table, saved.learner.answers)
+live round_progress = survey.round_progress(saved.plan, saved.learner.answers)
+live is_in_round = not @round_progress.is_complete()
+live shown_progress = if @is_in_round { @round_progress } else { @progress }
 live undoable = survey.undoable_question(saved.table, saved.learner)
 live is_final = not saved.learner.answers.is_empty() and not saved.learner.can_undo()
 
@@ -19,8 +22,14 @@ const why_final =
 
 live heading = if @question is none {
   "That’s every question"
+} else if @is_in_round {
+  "Short round: question {place_in(@round_progress)}"
 } else {
-  "Question {(@progress.answered + 1).with_commas()} of {@progress.total.with_commas()}"
+  "Question {place_in(@progress)}"
+}
+
+fn place_in(progress: Progress) -> Text {
+  "{(progress.answered + 1).with_commas()} of {progress.total.with_commas()}"
 }
 
 live spoken = if @question is some(question) {
@@ -58,7 +67,11 @@ pub view SurveyScreen() {
     <section class="card question" aria-labelledby="question-heading">
       <header>
         <h2 id="question-heading" tabindex="-1">{@heading}</h2>
-        <progress aria-hidden="true" value={@progress.answered} max={@progress.total}></progress>
+        <progress
+          aria-hidden="true"
+          value={@shown_progress.answered}
+          max={@shown_progress.total}
+        ></progress>
         <ReadAloudSwitch opening={@spoken}/>
       </header>
       if @question is some(question) {

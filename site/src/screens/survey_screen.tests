@@ -1,5 +1,5 @@
 import test_tabs { BrowserTab, css, open_tab, wait }
-import ../helpers { answers_are_final, asked, heard, open_with, text_of, type_reply }
+import ../helpers { answers_are_final, asked, heard, open_with, sprout_round, text_of, type_reply }
 
 with test_tabs
 
@@ -195,4 +195,31 @@ test "with storage full, Ranking still opens, and ends Undo until the page is cl
   tab.click("Questions")
   tab.press("u")
   expect heard(tab) == answers_are_final
+}
+
+test "the short round is asked first, and counted in its heading" {
+  tab = open_with(sprout_round)
+  var questions = List<Text>()
+  for number in 1..=9 {
+    expect text_of(tab, "h2") == "Short round: question {number} of 9"
+    tab.press("r")
+    expect heard(tab).starts_with("Short round: question {number} of 9. {asked(tab)}. Which is")
+    expect tab.attribute(css("progress"), "max") == "9"
+    questions.push(asked(tab))
+    tab.press("1")
+  }
+
+  expect questions.sorted() == [
+    "negative y power z", "negative y times z", "not y and z", "not y equals z",
+    "x equals y plus z", "x plus y equals z", "x plus y times z", "x power y power z",
+    "x times y plus z",
+  ]
+}
+
+test "a round that has every question ends as a table without one does" {
+  tab = open_with("left: times\nleft: plus\nask: times\nask: plus\nround: levels")
+  expect text_of(tab, "h2") == "Short round: question 1 of 4"
+  for _ in 0..4 { tab.press("1") }
+  expect tab.is_focused(css("h2", text: "That’s every question"))
+  expect heard(tab) == "That’s every question." and not tab.is_visible("Keep going")
 }
