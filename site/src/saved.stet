@@ -62,6 +62,11 @@ pub fn take_back_answer() -> Bool {
   @roster_slot.change(roster => roster.take_back_answer(id))
 }
 
+pub fn keep_going() {
+  id = @learner.id
+  @roster_slot.change(roster => roster.keep_going(id))
+}
+
 pub fn make_answers_final() {
   id = @learner.id
   @roster_slot.change(roster => roster.make_final(id))

@@ -1,6 +1,7 @@
 import test_tabs { BrowserTab, css, open_tab }
-import ./helpers { answers_are_final, asked, heard, open_with }
+import ./helpers { answers_are_final, asked, heard, open_with, text_of }
 import ./parts/asking { out_of_date }
+import ./rules/table_link
 
 with test_tabs
 
@@ -139,4 +140,86 @@ test "answers that were saved before any could be final still open, and can be u
   tab.click("Questions")
   tab.press("u")
   expect heard(tab).starts_with("Taken back.")
+}
+
+test "a tab that's behind can't take a learner past the stop of a round that has resumed" {
+  other = open_with("left: times\nleft: plus\nask: plus")
+  other.press("1")
+  behind = left_behind(other, "questions", () => other.press("u"))
+  behind.click("Keep going")
+  expect heard(behind).starts_with("Short round: question 1 of 1.")
+  behind.press("1")
+  expect heard(behind) == "That’s the short round."
+}
+
+test "answers that were saved before there were rounds count for one, and lead to its stop" {
+  tab = open_with("prefix: not, negative\npostfix: squared\nask: not, squared")
+  operators =
+    `"left":{"name":"not","position":"prefix"},"right":{"name":"squared","position":"postfix"}`
+  ada = `{"id":7,"name":"Ada","answers":[{` + operators + `,"chosen":"right"}],"final_count":1}`
+  tab.store(:local, "learners", `{"learners":[` + ada + `],"current_index":0}`)
+  expect text_of(tab, "h2") == "That’s the short round"
+    and text_of(tab, "#left") == "1 question left"
+}
+
+type Move = answer | undo | keep_going | revise(Bool) | switch_to(Person) | reload
+type Moves = List<(Bool, Move)> where it.size <= 14
+
+// What the model knows of a learner.
+data Place { answered: List<Text> = [], has_gone_on: Bool = false }
+
+const four_questions = "prefix: a, b, c, d\npostfix: end\nask: a, end"
+
+test "whatever two tabs do, each learner gets the round, and then its stop" (moves: Moves) {
+  set_time_limit(120s)
+  first = open_with(four_questions)
+  for name in ["ben", "ada"] { helpers.add_learner(first, name) }
+  second = open_tab("/")
+  var model = [Place {}, Place {}], person = Person.ada, round: List<Text> = ["a y end"]
+  for (is_first, move) in moves {
+    (tab, other) = if is_first { (first, second) } else { (second, first) }
+    edit place = model[Int(person)]
+    match move {
+      :answer => {
+        question = asked(tab)
+        tab.press_in(css("h1"), "1")
+        if not question.is_empty() { place.answered.push(question) }
+        if round.has(question) { place.has_gone_on = false }
+      }
+      :undo => {
+        tab.press_in(css("h1"), "u")
+        _ = place.answered.pop()
+      }
+      :keep_going => if tab.is_visible("Keep going") {
+        tab.press_in("Keep going", "enter")
+        place.has_gone_on = true
+      }
+      :revise(is_longer) => {
+        round = if is_longer { ["a y end", "b y end"] } else { ["a y end"] }
+        text = if is_longer { "{four_questions}\nask: b, end" } else { four_questions }
+        tab.visit("/#table={table_link.pack(text)}")
+        tab.click("Start the questions")
+      }
+      :switch_to(next) => {
+        switch_to(tab, next.name)
+        tab.click("Questions")
+        person = next
+      }
+      :reload => tab.reload()
+    }
+
+    Place { answered, has_gone_on } = model[Int(person)]
+    done = round.count(question => answered.has(question))
+    expect done == round.size or round.has(asked(other))
+    expect text_of(other, "h2")
+      == if done < round.size {
+        "Short round: question {done + 1} of {round.size}"
+      } else if answered.size == 4 {
+        "That’s every question"
+      } else if has_gone_on {
+        "Question {answered.size + 1} of 4"
+      } else {
+        "That’s the short round"
+      }
+  }
 }

@@ -5,8 +5,14 @@ import ./answer { Answer, ends_with_a_first_answer }
 
 // The id is random. It tells apart learners who share a name, and shuffles their questions.
 // `final_count` is how many answers they had given when Ranking or Drill was last shown for them.
-pub data Learner { key id: Int, name: Text, answers: List<Answer> = [], final_count: Int = 0 }
-  where 0 <= final_count <= answers.size
+// `keeps_going` is whether they've chosen to go on since they last answered in the short round.
+pub data Learner {
+  key id: Int,
+  name: Text,
+  answers: List<Answer> = [],
+  final_count: Int = 0,
+  keeps_going: Bool = false,
+} where 0 <= final_count <= answers.size
 
 pub Learner is Json
 
@@ -67,7 +73,8 @@ spec fn changes_only(id: Int, before: Roster, after: Roster) -> Bool {
     }
 }
 
-pub type Stage = survey | drill
+// The short round is the first part of the survey.
+pub type Stage = round | survey | drill
 
 // Returns false, and records nothing, if another tab has since answered the survey's question,
 // undone the answer that's being drilled, or deleted the learner.
@@ -96,12 +103,30 @@ pub fn Roster.record(edit self, id: Int, answer: Answer, stage: Stage) -> Bool {
       }
   }
 
+  // A round that has resumed ends at the stop again, whatever they chose there before.
+  claim every at, learner in old @learners {
+    @learners[at].keeps_going
+      == (learner.keeps_going and not (result and learner.id == id and stage == :round))
+  }
+
   at = @index_of(id) else return false
   was_asked = @learners[at].answers.any(it => it.left == answer.left and it.right == answer.right)
   if was_asked != (stage == :drill) { return false }
   @learners[at].answers.push(answer)
+  if stage == :round { @learners[at].keeps_going = false }
   if stage == :drill { @make_final(id) }
   true
+}
+
+// Takes this learner past the stop that follows the short round.
+pub fn Roster.keep_going(edit self, id: Int) {
+  claim changes_only(id, old self, self)
+  claim every at, learner in old @learners {
+    if learner.id == id { @learners[at] == Learner { ..learner, keeps_going: true } }
+  }
+
+  at = @index_of(id) else return
+  @learners[at].keeps_going = true
 }
 
 // Puts all that this learner has answered so far beyond Undo.
@@ -185,7 +210,14 @@ pub fn Roster.start_afresh(edit self, new_id: Int) {
   }
 
   if @current().answers.is_empty() { return }
-  @add(Learner { id: new_id, name: @current().name, answers: [], final_count: 0 })
+  @add(Learner {
+    id: new_id,
+    name: @current().name,
+    answers: [],
+    final_count: 0,
+    keeps_going: false,
+  })
+
   @select(new_id)
 }
 

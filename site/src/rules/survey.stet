@@ -7,7 +7,7 @@ import ./chain { links_in }
 import ./operators { Table }
 import ./question { Pair, Question, questions_in }
 import ./ranking { Reach }
-import ./roster { Learner }
+import ./roster { Learner, Stage }
 import ./round { Plan }
 
 // A pair isn't asked the other way round within this many questions, or one would just echo the
@@ -17,9 +17,30 @@ const echo_distance = 2
 // Why a question might be asked next, from the best reason to the worst.
 type Priority = completes_a_pair | heads_against_the_table | fresh | would_be_an_echo
 
+// What Questions shows. It stops after the short round, and finishes when nothing is left.
+pub type Step = ask(Question, Stage) | stop | finish
+
+pub fn next_step(plan: Plan, learner: Learner) -> Step {
+  spec is_mid_round = is_in_the_round(plan, learner.answers)
+  spec has_more = questions_in(plan.table).any(it => not is_answered(learner.answers, it))
+  claim (result == :finish) == not has_more
+  claim (result == :stop)
+    == (plan.has_round() and not is_mid_round and has_more and not learner.keeps_going)
+  claim if result is :ask(question, stage) {
+    questions_in(plan.table).has(question)
+      and not is_answered(learner.answers, question)
+      and plan.round_questions().has(question) == is_mid_round
+      and stage == if is_mid_round { Stage.round } else { Stage.survey }
+  }
+
+  question = next_question(plan, learner.answers, seed: learner.id) else return :finish
+  if plan.round_questions().has(question) { return :ask(question, :round) }
+  if plan.has_round() and not learner.keeps_going { :stop } else { :ask(question, :survey) }
+}
+
 // Most people won't answer them all, so the short round comes first, and within it or after it, the
 // questions that tell the most. `seed` gives each learner their own order among the rest.
-pub fn next_question(plan: Plan, answers: [Answer], seed: Int) -> Question? {
+fn next_question(plan: Plan, answers: [Answer], seed: Int) -> Question? {
   claim if result is some(question) { questions_in(plan.table).has(question) }
   claim if result is some(question) { not is_answered(answers, question) }
   claim (result is none) == questions_in(plan.table).all(question => is_answered(answers, question))

@@ -4,28 +4,27 @@ import ../parts/asking { Choices, ReplyField, out_of_date, prompt, reply_for_key
 import ../parts/figure { Figure }
 import ../parts/screen { Screen }
 import ../rules/presets { Preset }
-import ../rules/question { Side }
+import ../rules/question { Question, Side }
 import ../rules/reply { Reply }
 import ../rules/survey { Progress }
 import ../saved
 
-live question = survey.next_question(saved.plan, saved.learner.answers, seed: saved.learner.id)
+live step = survey.next_step(saved.plan, saved.learner)
+live question: Question? = if @step is :ask(question, _) { question } else { none }
 live progress = survey.progress(saved.table, saved.learner.answers)
 live round_progress = survey.round_progress(saved.plan, saved.learner.answers)
-live is_in_round = not @round_progress.is_complete()
-live shown_progress = if @is_in_round { @round_progress } else { @progress }
+live shown_progress = if @step is :ask(_, :round) | :stop { @round_progress } else { @progress }
 live undoable = survey.undoable_question(saved.table, saved.learner)
 live is_final = not saved.learner.answers.is_empty() and not saved.learner.can_undo()
 
 const why_final =
   "Your answers so far are final, since Ranking or Drill may have given the table away."
 
-live heading = if @question is none {
-  "That’s every question"
-} else if @is_in_round {
-  "Short round: question {place_in(@round_progress)}"
-} else {
-  "Question {place_in(@progress)}"
+live heading = match @step {
+  :ask(_, :round) => "Short round: question {place_in(@round_progress)}"
+  :ask(_, _) => "Question {place_in(@progress)}"
+  :stop => "That’s the short round"
+  :finish => "That’s every question"
 }
 
 fn place_in(progress: Progress) -> Text {
@@ -47,10 +46,17 @@ fn handle(reply: Reply) {
 }
 
 fn choose(side: Side?) {
-  asked = @question else return
-  is_counted = saved.record(asked, side, :survey)
+  :ask(asked, stage) = @step else return
+  is_counted = saved.record(asked, side, stage)
   announce(if is_counted { @spoken } else { "{out_of_date} {@spoken}" })
   if @question is none { Window.focus("question-heading") }
+}
+
+// The button goes away. The focus never goes to a choice, where a second Enter would answer.
+fn keep_going() {
+  saved.keep_going()
+  announce(@spoken)
+  Window.focus("question-heading")
 }
 
 fn undo() {
@@ -82,6 +88,10 @@ pub view SurveyScreen() {
           hint="Type 1, 2 or 3 and press Enter. R repeats the question, and U undoes an answer."
           on.reply={handle(value)}
         />
+      } else if @step == :stop {
+        <p class="finish">
+          "That’s what the designers most need. You can send your answers now, or keep going."
+        </p>
       } else {
         <p class="finish">
           "Now find out what order you believe in, and whether it has any circles."
@@ -97,6 +107,12 @@ pub view SurveyScreen() {
       <a class="button end" class.primary={@question is none} href="?screen=ranking">
         if @question is none { "Show my ranking" } else { "Show my ranking so far" }
       </a>
+      if @step == :stop {
+        <button aria-describedby="left" on.click={keep_going()}>"Keep going"</button>
+        <span id="left" class="hint">
+          "{(@progress.total - @progress.answered).with_noun("question", "questions")} left"
+        </span>
+      }
     </div>
     if @is_final { <p class="hint">{why_final}</p> }
     if saved.table_source == Preset.sprout.text {

@@ -1,5 +1,10 @@
+import json
 import test_tabs { BrowserTab, css, open_tab, wait }
-import ../helpers { answers_are_final, asked, heard, open_with, sprout_round, text_of, type_reply }
+import ../helpers {
+  add_learner, answer_survey, answers_are_final, asked, heard, open_with, sprout_round, text_of,
+  type_reply,
+}
+import ../rules/table_link
 
 with test_tabs
 
@@ -222,4 +227,70 @@ test "a round that has every question ends as a table without one does" {
   for _ in 0..4 { tab.press("1") }
   expect tab.is_focused(css("h2", text: "That’s every question"))
   expect heard(tab) == "That’s every question." and not tab.is_visible("Keep going")
+}
+
+const stop = "That’s the short round"
+
+fn open_at_the_stop() -> BrowserTab {
+  tab = open_with(sprout_round)
+  for _ in 0..9 { tab.press("1") }
+  tab
+}
+
+test "the round ends at a stop, where no key answers" {
+  tab = open_at_the_stop()
+  expect tab.is_focused(css("h2", text: stop)) and heard(tab) == "{stop}."
+  expect tab.texts(css("main .row > *"))
+    == ["Undo last answer", "Send my answers", "Show my ranking", "Keep going", "26 questions left"]
+  (screen, stored) = (text_of(tab, "main"), tab.stored(:local, "learners"))
+  for key in ["1", "2", "3"] { tab.press(key) }
+  tab.reload()
+  expect text_of(tab, "main") == screen and tab.stored(:local, "learners") == stored
+  tab.press("r")
+  expect heard(tab) == "{stop}."
+  tab.press("u")
+  expect heard(tab).starts_with("Taken back. Short round: question 9 of 9.")
+}
+
+test "Keep going outlasts a reload, but not a round that Undo or a revised table has resumed" {
+  tab = open_at_the_stop()
+  tab.press_in("Keep going", "enter")
+  expect tab.is_focused(css("h2", text: "Question 10 of 35"))
+  expect heard(tab).starts_with("Question 10 of 35. {asked(tab)}. Which is first?")
+  tab.reload()
+  for key in ["1", "u"] { tab.press(key) }
+  expect text_of(tab, "h2") == "Question 10 of 35"
+  tab.press("u")
+  expect text_of(tab, "h2") == "Short round: question 9 of 9"
+  tab.press("1")
+  expect text_of(tab, "h2") == stop
+
+  // The choice is the learner's own.
+  tab.click("Keep going")
+  add_learner(tab, "Ada")
+  for _ in 0..9 { tab.press("1") }
+  expect text_of(tab, "h2") == stop
+  for target in ["Learners", "Switch to Learner 1", "Questions"] { tab.click(target) }
+  expect text_of(tab, "h2") == "Question 10 of 35"
+
+  tab.visit("/#table={table_link.pack("{sprout_round}\nask: and, equals")}")
+  tab.click("Start the questions")
+  expect text_of(tab, "h2") == "Short round: question 10 of 11"
+  for _ in 0..2 { tab.press("1") }
+  expect text_of(tab, "h2") == stop and text_of(tab, "#left") == "24 questions left"
+  tab.click("Keep going")
+  answer_survey(tab, [])
+  expect text_of(tab, "h2") == "That’s every question" and not tab.is_visible("Keep going")
+}
+
+test "the drill, or a revised table whose round is all answered, doesn't bring the stop back" {
+  tab = open_with("right: power\nleft: plus\nask: power")
+  tab.press("3")
+  for target in ["Keep going", "Drill", "3 Not sure", "Questions"] { tab.click(target) }
+  expect text_of(tab, "h2") == "Question 2 of 4"
+  for _ in 0..2 { tab.press("1") }
+  last = asked(tab)
+  other = if last == "x plus y plus z" { "ask: plus, power" } else { "ask: plus" }
+  tab.store(:local, "table", json.quote("right: power\nleft: plus\n{other}"))
+  expect text_of(tab, "h2") == "Question 4 of 4" and asked(tab) == last
 }
