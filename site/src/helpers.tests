@@ -7,6 +7,8 @@ pub const answers_are_final =
 
 pub const sprout_round = "{Preset.sprout.text}\nround: levels"
 
+pub const three_levels = "left: times, divided by\nleft: plus, minus\nleft: equals\nround: levels"
+
 pub fn open_with(table: Str) -> BrowserTab {
   tab = open_tab("/")
   tab.store(:local, "table", json.quote(table))

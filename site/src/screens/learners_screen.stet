@@ -67,12 +67,16 @@ action remove(learner: Learner) {
 
 view LearnerRow(learner: Learner) {
   live progress = survey.progress(saved.table, learner.answers)
+  live round = survey.round_progress(saved.plan, learner.answers)
 
   <li>
     <p>
       <b>"{learner.name} "</b>
       <small>
         "{@progress.answered.with_commas()} of {@progress.total.with_noun("question", "questions")} answered"
+        if saved.plan.has_round() {
+          ", and {@round.answered.with_commas()} of {@round.total.with_commas()} in the short round"
+        }
       </small>
     </p>
     if learner.id == saved.learner.id {

@@ -1,5 +1,5 @@
 import test_tabs { css, open_tab }
-import ../helpers { add_learner, heard, text_of }
+import ../helpers { add_learner, answer_survey, heard, open_with, text_of, three_levels }
 
 with test_tabs
 
@@ -70,4 +70,24 @@ test "names that differ only in what can't be seen or heard are told apart" {
   for name in ["Zoë", "Zoe\u{308}", "Zoë\u{a0}"] { add_learner(tab, name) }
   tab.click("Learners")
   expect tab.texts(css(".roster b")) == ["Learner 1", "Zoë", "Zoe\u{308} (2)", "Zoë (3)"]
+}
+
+test "each learner has a count for the round, and is ranked only on what they compared" {
+  tab = open_with(three_levels)
+  answer_survey(tab, [
+    "(x times y) plus z",
+    "x plus (y times z)",
+    "(x plus y) equals z",
+    "x equals (y plus z)",
+  ])
+  tab.click("Ranking")
+  expect text_of(tab, "hgroup p").contains("about 2 of 15 pairs")
+  expect text_of(tab, "#unplaced") == "Not placed yet: divided by, minus."
+  add_learner(tab, "Ada")
+  tab.press("3")
+  tab.click("Learners")
+  expect tab.texts(css(".roster small")) == [
+    "4 of 25 questions answered, and 4 of 4 in the short round",
+    "1 of 25 questions answered, and 1 of 4 in the short round",
+  ]
 }
