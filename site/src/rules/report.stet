@@ -6,6 +6,7 @@ import ./drill
 import ./operators { Table }
 import ./question { Pair, Question, Side, pairs_in }
 import ./roster { Learner }
+import ./round { Plan }
 
 pub type Reaction = not_asked | agreed | unsure | surprised
 
@@ -239,6 +240,14 @@ spec fn may_come_before(a: Finding, b: Finding) -> Bool {
     >= (b.pair.first.level - b.pair.second.level).abs()
 }
 
+// Every pair of the short round in the table's order, even one that nobody has answered.
+pub fn round_findings(plan: Plan, learners: [Learner]) -> List<Finding> {
+  claim result.map(finding => finding.pair) == plan.round
+  claim every finding in result { counts_each_learner(finding, learners) }
+
+  plan.round.map(pair => finding_for(pair, learners))
+}
+
 pub fn Finding.agreed(self) -> Int { @asked - @surprised - @unsure }
 
 pub fn Finding.rule(self) -> Text { describe(@pair, table_order(@pair)) }
@@ -261,6 +270,19 @@ pub fn as_text(language: Str, surprises: [Finding]) -> Text {
   for at, finding in surprises {
     lines += ["", "{at + 1}. In the table, {finding.rule()}.", finding.tally()]
     lines += finding.misreadings.map(misreading => misreading.spoken())
+  }
+
+  lines.join("\n") + "\n"
+}
+
+pub fn round_as_text(language: Str, finished: Str, round: [Finding]) -> Text {
+  var lines: List<Text> = ["The short round in {language}", finished]
+  for at, finding in round {
+    lines += [
+      "",
+      "{at + 1}. In the table, {finding.rule()}.",
+      "Surprised: {finding.surprised}. Not sure: {finding.unsure}. Agreed: {finding.agreed()}.",
+    ]
   }
 
   lines.join("\n") + "\n"

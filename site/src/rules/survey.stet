@@ -99,7 +99,7 @@ fn level_gap(question: Question) -> Int {
 
 pub data Progress { answered: Int, total: Int }
 
-pub fn Progress.is_complete(self) -> Bool { @answered == @total }
+fn Progress.is_complete(self) -> Bool { @answered == @total }
 
 pub fn progress(table: Table, answers: [Answer]) -> Progress {
   progress_through(questions_in(table), answers)
@@ -109,6 +109,13 @@ pub fn round_progress(plan: Plan, answers: [Answer]) -> Progress {
   claim result.is_complete() == not is_in_the_round(plan, answers)
 
   progress_through(plan.round_questions(), answers)
+}
+
+// How many learners have answered every question of the round.
+pub fn count_finished(plan: Plan, learners: [Learner]) -> Int {
+  claim result == learners.count(learner => not is_in_the_round(plan, learner.answers))
+
+  learners.count(learner => round_progress(plan, learner.answers).is_complete())
 }
 
 fn progress_through(questions: [Question], answers: [Answer]) -> Progress {

@@ -33,8 +33,9 @@ pub view ReportScreen() {
         <div><dt>"Pairs that surprised someone"</dt><dd>"{@surprises.size}"</dd></div>
       </dl>
       <Surprises/>
-      <EveryPair/>
     }
+    if saved.plan.has_round() { <ShortRound/> }
+    if not @findings.is_empty() { <EveryPair/> }
   </Screen>
 }
 
@@ -73,11 +74,36 @@ view Surprise(finding: Finding) {
   </li>
 }
 
+view ShortRound() {
+  live round = report.round_findings(saved.plan, saved.learners)
+  live finished_count = survey.count_finished(saved.plan, saved.learners)
+  live finished = "{@finished_count.with_noun("learner has", "learners have")} finished the round."
+
+  <section id="round" aria-labelledby="round-heading">
+    <h2 id="round-heading">"The short round"</h2>
+    <p id="finished">{@finished}</p>
+    <PairTable findings={@round} label="Learners’ first answers in the short round, by pair"/>
+    <div class="row">
+      <CopyButton
+        label="Copy the short round as text"
+        text={report.round_as_text(saved.table.language, @finished, @round)}
+      />
+    </div>
+  </section>
+}
+
+view EveryPair() {
+  <section aria-labelledby="pairs-heading">
+    <h2 id="pairs-heading">"Every pair that’s been asked"</h2>
+    <PairTable findings={@findings} label="Learners’ first answers, by pair"/>
+  </section>
+}
+
 data PairRow { rule: Text, surprised: Int, unsure: Int, agreed: Int }
 pub PairRow is fields.Fields
 
-view EveryPair() {
-  live rows = @findings.map(it => PairRow {
+view PairTable(findings: [Finding], label: Str) {
+  live rows = findings.map(it => PairRow {
     rule: it.rule(),
     surprised: it.surprised,
     unsure: it.unsure,
@@ -94,11 +120,6 @@ view EveryPair() {
   // It's in pages, since a screen reader can't reach the rows that a long list leaves undrawn.
   live table = data_table.table(@rows, row => row.rule, @columns)
 
-  <section aria-labelledby="pairs-heading">
-    <h2 id="pairs-heading">"Every pair that’s been asked"</h2>
-    <div class="card">
-      <data_table.Table table={@table} label="Learners’ first answers, by pair"/>
-    </div>
-    if @table.page_count > 1 { <data_table.Footer table={@table}/> }
-  </section>
+  <div class="card"><data_table.Table table={@table} label={label}/></div>
+  if @table.page_count > 1 { <data_table.Footer table={@table}/> }
 }

@@ -1,5 +1,6 @@
+import json
 import test_tabs { BrowserTab, css, open_tab }
-import ../helpers { add_learner, answer_survey, asked, heard, open_with, text_of }
+import ../helpers { add_learner, answer_survey, asked, heard, open_with, text_of, three_levels }
 
 with test_tabs
 
@@ -139,4 +140,83 @@ test "a slip after the drill isn't among what a surprised learner expected" {
   expect expected.size == 1 and expected[0].starts_with("In “{first}”, 1 expected")
   expect (tab.copied() else "").lines()[3..].join("\n")
     == "Surprised 1 of 1 learner asked.\n{expected[0]}"
+}
+
+fn round_rows(tab: BrowserTab) -> List<Text> {
+  tab.texts(css("#round tbody td")).chunks(4).list().map(row => row.join(" "))
+}
+
+test "the round's pairs are listed before anybody has answered, and only if there's a round" {
+  tab = open_with(three_levels)
+  tab.click("Surprises")
+  expect text_of(tab, "#finished") == "0 learners have finished the round."
+  expect round_rows(tab)
+    == ["“times” goes before “plus” 0 0 0", "“plus” goes before “equals” 0 0 0"]
+  expect tab.is_visible("Nobody has answered a question about this table yet.")
+  tab.store(:local, "table", `"left: times"`)
+  expect tab.count(css("#round")) == 0
+}
+
+const ada_and_ben = """
+  Answers from: Ada
+  Learner number: 7
+  x times y plus z: x times y
+  x plus y times z: x plus y
+  x plus y equals z: x plus y
+  x equals y plus z: not sure
+  Answers from: Ben
+  Learner number: 8
+  x plus y times z: y times z
+  x minus y equals z: y equals z
+  """
+
+fn open_with_ada_and_ben(table: Str) -> BrowserTab {
+  tab = open_with(table)
+  tab.click("Learners")
+  tab.type(css("#sheets"), ada_and_ben)
+  tab.click("Add these answers")
+  tab
+}
+
+test "the round has its own counts, which follow the table, and can be copied" {
+  tab = open_with_ada_and_ben(three_levels)
+  expect tab.texts(css(".roster small"))[2]
+    == "2 of 25 questions answered, and 1 of 4 in the short round"
+  tab.click("Surprises")
+  (times, equals) = ("“times” goes before “plus”", "“plus” goes before “equals”")
+  expect text_of(tab, "#finished") == "1 learner has finished the round."
+  expect round_rows(tab) == ["{times} 1 0 1", "{equals} 0 1 0"]
+  expect tab.texts(css(".surprises h3"))
+    == ["In the table, “minus” goes before “equals”.", "In the table, {times}."]
+  tab.click("Copy the short round as text")
+  expect tab.copied() == """
+    The short round in your language
+    1 learner has finished the round.
+
+    1. In the table, “times” goes before “plus”.
+    Surprised: 1. Not sure: 0. Agreed: 1.
+
+    2. In the table, “plus” goes before “equals”.
+    Surprised: 0. Not sure: 1. Agreed: 0.
+
+    """
+
+  tab.click("Table")
+  tab.type(css("#table-text"), "{three_levels}\nask: plus")
+  for target in ["Save table", "Surprises"] { tab.click(target) }
+  expect text_of(tab, "#finished") == "0 learners have finished the round."
+  expect round_rows(tab)
+    == ["{times} 1 0 1", "a run of “plus” goes left to right 0 0 0", "{equals} 0 1 0"]
+}
+
+test "a round changes nothing at Ranking, at Drill or in the rest of Surprises" {
+  tab = open_with_ada_and_ben(three_levels)
+  tab.click(each("Switch to Ada", "Switch to Ben"))
+  for screen in ["Ranking", "Drill", "Surprises"] {
+    tab.store(:local, "table", json.quote(three_levels))
+    tab.click(screen)
+    with_round = text_of(tab, "main > :not(#round)")
+    tab.store(:local, "table", json.quote(three_levels.replace("round: levels", "")))
+    expect text_of(tab, "main > *") == with_round
+  }
 }
