@@ -1,5 +1,7 @@
 import test_tabs { BrowserTab, css, open_tab, role, wait }
-import ./helpers { add_learner, answer_survey, asked, heard, open_with, text_of, type_reply }
+import ./helpers {
+  add_learner, answer_survey, asked, heard, open_with, sprout_round, text_of, type_reply,
+}
 
 with test_tabs
 
@@ -153,6 +155,20 @@ test "no message, verdict or dialog goes away by itself" {
   }
 }
 
+test "the stop is reached and left by keyboard, and waits for as long as it takes" {
+  tab = open_with(sprout_round)
+  for _ in 0..9 { type_reply(tab, "2") }
+  expect focused(tab) == "That’s the short round" and outlasts_a_year(tab)
+  expect tab_stops(tab, "Surprises").has("Copy the short round as text")
+  expect tab_stops(tab, "Questions")
+    == ["Read aloud", "Undo last answer", "Send my answers", "Show my ranking", "Keep going"]
+
+  // A second Enter mustn't answer the question that it brings.
+  tab_to(tab, "Keep going", key: "shift+tab")
+  for key in ["enter", "enter"] { tab.press(key) }
+  expect text_of(tab, "h2") == "Question 10 of 35"
+}
+
 test "the keys still answer after Back, and after a click beside the question" {
   tab = open_tab("/")
   tab.click("Ranking")
@@ -174,6 +190,33 @@ test "every screen fits a phone, even with long names" {
     tab.click(screen)
     expect not tab.overflows_horizontally(css("html"))
   }
+}
+
+test "the round and its stop fit a phone, even with long names" {
+  long = "supercalifragilisticexpialidocious"
+  tab = open_with("prefix: {long}\nleft: is greater than or equal to >=\nleft: or\nround: levels")
+  tab.resize(320, 700)
+  answer_survey(tab, [])
+  expect tab.is_visible("Keep going")
+  for screen in screens {
+    tab.click(screen)
+    expect not tab.overflows_horizontally(css("html"))
+  }
+}
+
+test "the largest round can be answered and reported" {
+  set_time_limit(120s)
+  names = List.filled_by(60, n => "op{n}")
+  levels = names.map(name => "right: {name}").join("\n")
+  tab = open_with("{levels}\nround: levels\nask: {names.join(", ")}")
+  for _ in 0..10 { tab.press("1") }
+  expect text_of(tab, "h2") == "Short round: question 11 of 3,600"
+  for target in ["Table", "Surprises", "Copy the short round as text", "Learners"] {
+    tab.click(target)
+  }
+
+  expect (tab.copied() else "").lines().size == 2 + 3 * 1830
+  expect text_of(tab, ".roster small").ends_with("10 of 3,600 in the short round")
 }
 
 test "the largest table can be answered, ranked and reported" {

@@ -108,10 +108,12 @@ pub view SurveyScreen() {
         if @question is none { "Show my ranking" } else { "Show my ranking so far" }
       </a>
       if @step == :stop {
-        <button aria-describedby="left" on.click={keep_going()}>"Keep going"</button>
-        <span id="left" class="hint">
-          "{(@progress.total - @progress.answered).with_noun("question", "questions")} left"
-        </span>
+        <div class="row">
+          <button aria-describedby="left" on.click={keep_going()}>"Keep going"</button>
+          <span id="left" class="hint">
+            "{(@progress.total - @progress.answered).with_noun("question", "questions")} left"
+          </span>
+        </div>
       }
     </div>
     if @is_final { <p class="hint">{why_final}</p> }

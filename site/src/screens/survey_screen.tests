@@ -240,7 +240,7 @@ fn open_at_the_stop() -> BrowserTab {
 test "the round ends at a stop, where no key answers" {
   tab = open_at_the_stop()
   expect tab.is_focused(css("h2", text: stop)) and heard(tab) == "{stop}."
-  expect tab.texts(css("main .row > *"))
+  expect tab.texts(css("main .row > :not(.row)"))
     == ["Undo last answer", "Send my answers", "Show my ranking", "Keep going", "26 questions left"]
   (screen, stored) = (text_of(tab, "main"), tab.stored(:local, "learners"))
   for key in ["1", "2", "3"] { tab.press(key) }
