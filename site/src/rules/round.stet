@@ -80,6 +80,34 @@ pub proof fn compares_every_level(table: Table, requests: [Request], entry: Entr
   require requests.has(:levels) and not pairs_in(table).is_empty()
   require table.entries.has(entry) and table.entries.any(other => other.level != entry.level)
   claim any pair in Plan(table, requests).round { leaves_level(pair, entry.level) }
+
+  leader = leader_of(table, entry.level) else return
+  prove any other in table.entries { other.level != leader.level and can_be_paired(other, leader) }
+  other = table.entries.first_where(it => it.level != leader.level and can_be_paired(it, leader))
+    else return
+  joins_the_nearest(table, leader, other)
+}
+
+// If a level can meet any other, then one of those is the nearest.
+proof fn joins_the_nearest(table: Table, leader: Entry, other: Entry) {
+  require leader_of(table, leader.level) == leader and table.entries.has(other)
+  require other.level != leader.level and can_be_paired(other, leader)
+  claim any pair in pairs_in(table) {
+    joins_levels(table, pair) and leaves_level(pair, leader.level)
+  }
+
+  decreases (other.level - leader.level).abs()
+
+  nearer =
+    table.entries.first_where(it => is_between(it, other, leader) and can_be_paired(it, leader))
+  if nearer is some(next) {
+    joins_the_nearest(table, leader, next)
+  } else if leader_of(table, other.level) is some(partner) {
+    prove partner.kind == other.kind and is_nearest(table, partner, to: leader)
+    question = Pair { first: partner, second: leader }.questions()[0]
+    prove is_from(question, table)
+    prove any pair in pairs_in(table) { asks_about(question, pair) }
+  }
 }
 
 spec fn leaves_level(pair: Pair, level: Int) -> Bool {

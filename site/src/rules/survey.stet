@@ -52,11 +52,9 @@ fn next_question(plan: Plan, answers: [Answer], seed: Int) -> Question? {
 
   table = plan.table
   reach = Reach(table.operators(), links_in(beliefs_in(answers, table)))
-  var open = plan.round_questions().filter(question => not is_answered(answers, question))
-  if open.is_empty() {
-    open = questions_in(table).filter(question => not is_answered(answers, question))
-  }
-
+  in_table = questions_in(table).filter(question => not is_answered(answers, question))
+  in_round = plan.round_questions().filter(question => not is_answered(answers, question))
+  var open = if in_round.is_empty() { in_table } else { in_round }
   var shuffler = random.new(seed)
   shuffler.shuffle(edit open)
   open.min_by(question => (Int(priority_of(question, answers, reach)), level_gap(question)))
