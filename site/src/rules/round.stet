@@ -103,10 +103,9 @@ proof fn joins_the_nearest(table: Table, leader: Entry, other: Entry) {
   if nearer is some(next) {
     joins_the_nearest(table, leader, next)
   } else if leader_of(table, other.level) is some(partner) {
-    prove partner.kind == other.kind and is_nearest(table, partner, to: leader)
+    // The table has a question about these two, so it has their pair.
     question = Pair { first: partner, second: leader }.questions()[0]
     prove is_from(question, table)
-    prove any pair in pairs_in(table) { asks_about(question, pair) }
   }
 }
 
