@@ -35,9 +35,13 @@ fn line_for(answer: Answer) -> Text {
 
 pub type Problem = no_sheet | no_name(line: Int) | no_number(line: Int) | not_an_answer(line: Int)
 
-// Reads one sheet, or several in a row. A greeting before the first is skipped.
+// Reads one sheet, or several, and passes over the mail's own text before and after each.
 pub fn read(text: Str) -> List<Learner> {
   var learners = List<Learner>(), name: Text? = none, name_line = 0
+
+  // Set once other text has followed a learner's answers. If one more answer then turns up, that
+  // text was part of a damaged sheet after all, and this is what's wrong with it.
+  var interruption: Problem? = none
   for index, whole_line in text.lines() {
     // A mail may have quoted it.
     (_, unquoted) = unicode.split_prefix_where(whole_line, it => it == '>' or it.is_space())
@@ -49,8 +53,18 @@ pub fn read(text: Str) -> List<Learner> {
     } else if line.strip_prefix(name_label) is some(rest) {
       name = if rest.is_blank() { "Learner" } else { unicode.trim(rest) }
       name_line = index + 1
+      interruption = none
     } else if edit learners.last() is some(learner) {
-      learner.answers.push(answer_in(line) else fail Problem.not_an_answer(index + 1))
+      if answer_in(line) is some(answer) {
+        if interruption is some(problem) { fail problem }
+        learner.answers.push(answer)
+      } else if interruption is none {
+        problem = Problem.not_an_answer(index + 1)
+        if learner.answers.is_empty() or begins_like_an_answer(line) { fail problem }
+        interruption = problem
+      } else if number_in(line) is not none {
+        interruption = Problem.no_name(index + 1)
+      }
     } else if number_in(line) is not none or answer_in(line) is not none {
       fail Problem.no_name(index + 1)
     }
@@ -63,9 +77,11 @@ pub fn read(text: Str) -> List<Learner> {
 
 fn number_in(line: Str) -> Int? { unicode.trim(try line.strip_prefix(number_label)).to_int() }
 
-fn answer_in(line: Str) -> Answer? {
-  (asked, some(reply)) = line.cut(':') else return none
-  expression = tidy(asked)
+// The operators of a question such as "x plus y times z", and its two parts as a sheet has them.
+data Asked { left: Operator, right: Operator, left_part: Text, right_part: Text }
+
+fn question_in(text: Str) -> Asked? {
+  expression = tidy(text)
   (before, some(after)) = expression.cut_text(" y ") else return none
   left = match before.strip_prefix("x ") {
     some(name) => Operator { name, position: :infix }
@@ -79,10 +95,30 @@ fn answer_in(line: Str) -> Answer? {
 
   // "Not sure" doesn't repeat the names, so a stray bullet would pass for part of one.
   if not words.split("{left.name} {right.name}").all(it => can_be_in_a_name(it)) { return none }
+  Asked { left, right, left_part: "{before} y", right_part: "y {after}" }
+}
+
+fn answer_in(line: Str) -> Answer? {
+  (question, some(reply)) = line.cut(':') else return none
+  Asked { left, right, left_part, right_part } = try question_in(question)
   chosen = tidy(reply)
-  if chosen == "{before} y" { return Answer { left, right, chosen: :left } }
-  if chosen == "y {after}" { return Answer { left, right, chosen: :right } }
+  if chosen == left_part { return Answer { left, right, chosen: :left } }
+  if chosen == right_part { return Answer { left, right, chosen: :right } }
   if chosen == "not sure" { Answer { left, right, chosen: none } } else { none }
+}
+
+// Tells a last answer that's been cut short, wrapped or added to from the start of a sign-off. A y
+// isn't enough, as "gracias y saludos" has one, and nor is an x too, as in "x Ada y Ben".
+fn begins_like_an_answer(line: Str) -> Bool {
+  (_, unbulleted) = unicode.split_prefix_where(line, unicode.is_punctuation_or_symbol)
+  (question, reply) = unbulleted.cut(':')
+  asked = question_in(question) else return false
+  if unicode.lower(question) != question { return false }
+  if asked.left.position == :infix or asked.right.position == :infix { return true }
+  chosen = tidy(reply else "")
+  not chosen.is_empty() and [asked.left_part, asked.right_part, "not sure"].any(choice => {
+    choice.starts_with(chosen) or chosen.starts_with(choice)
+  })
 }
 
 fn tidy(text: Str) -> Text { words.split(text).join(" ") }

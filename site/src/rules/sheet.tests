@@ -109,3 +109,161 @@ test "a sheet may have the invisible spaces of a mail, or of files that were joi
   gap = each("\u{a0}\n", ">\u{a0}>\u{a0}", "\u{feff}")
   expect read("{write(ada)}{gap}{write(ben)}") == [ada, ben]
 }
+
+const from_ada = "Answers from: Ada\nLearner number: 7\nx plus y times z: x plus y\n"
+const from_ben = "Answers from: Ben\nLearner number: 8\nnot y equals z: not sure\n"
+
+// Lines of a mail's own, many of which have something in common with a sheet's.
+const mail_lines: List<Text> = [
+  "",
+  "Thanks,",
+  "--",
+  ">",
+  ":-)",
+  "Viele Grüße",
+  "よろしくお願いします。",
+  "مع أطيب التحيات",
+  "gracias y saludos",
+  "gracias y saludos:",
+  "Ada y Ben: Ada y Ben Ltd",
+  "ventas y marketing: ventas@example.com",
+  "Ana y Luis Z",
+  "x Ada y Ben",
+  "x",
+  "Pozdrowienia z Krakowa",
+  "il y a une question : pourquoi ?",
+  "Friday: not sure",
+  "Learner number: 7",
+  "Subject: Answers from: Ada",
+  "Subject: x plus y times z",
+  "x plus y times z was the hard one",
+  "P.S. x plus y times z: not sure",
+  "p.s. not y equals z: why?",
+]
+
+test "any line of a mail's own may come straight after the answers" {
+  (line, quote) = (mail_lines[each(0..mail_lines.size)], each("", "> "))
+  expect read("{from_ada}{quote}{line}") == read(from_ada)
+}
+
+fn mail_text(picks: [u8]) -> Text {
+  picks.map(at => "{mail_lines[Int(at) % mail_lines.size]}\n").join("")
+}
+
+data Mail { first: (u8, Side?), more: List<(u8, Side?)>, after: List<u8>, is_quoted: Bool }
+
+test "the text after each learner's answers makes no difference" (first: Mail, more: List<Mail>) {
+  table = table_of(sample)
+  var learners = List<Learner>(), text = "Hello,\n"
+  for id, mail in [first] + more {
+    answers = generated_answers(table, [mail.first] + mail.more)
+    learner = Learner { id, name: "Ada", answers }
+    whole = write(learner) + mail_text(mail.after)
+    text.add(if mail.is_quoted { "> {whole.replace("\n", "\r\n> ")}\n" } else { whole })
+    learners.push(learner)
+  }
+
+  expect read(text) == learners
+}
+
+test "a signature may have any characters" (signature: Text) {
+  // These two are a sheet's lines, and not the mail's own.
+  if signature.contains("Answers from:") { return }
+  if signature.lines().any(line => strict_answer_in(line.replace(">", "")) is not none) { return }
+  sign_off = "Thanks,\n{signature}"
+  expect read("{from_ada}{sign_off}\n{from_ben}{sign_off}") == read(from_ada + from_ben)
+}
+
+test "a postscript may set out a question on a line of its own" {
+  expect read("{from_ada}P.S. This was hard:\nx plus y times z\nnot y equals z: why?")
+    == read(from_ada)
+}
+
+test "a damaged last answer isn't taken for a sign-off" {
+  line = each(
+    "x plus y times z: x plus",
+    "x plus y times z",
+    "x plus y tim",
+    "not y equals z: not",
+    "not y equals z: the first",
+    "not y equals z: not sure Thanks, Ada",
+    "x divided by y\u{a0}divided by z: y divided\nby z",
+    "• not y plus z: not sure",
+    "- x plus y times z: x plus y",
+    "not y is null: y is",
+    "not y is null: not y (I think)",
+  )
+
+  expect read(
+    "{from_ada}{line}{each("", "\nThanks,\nAda", "\n{from_ben}")}"
+  ) fails Problem.not_an_answer(4)
+}
+
+test "an answer that comes after other text is neither dropped nor added" {
+  between = each("Hmm, the next was hard.", "Thanks,\n\nAda", "so not y plus z: not y")
+  expect read("{from_ada}{between}\n> not y equals z: not y") fails Problem.not_an_answer(4)
+}
+
+test "a second sheet whose first line is damaged isn't taken for the first one's sign-off" {
+  expect read("{from_ada}Thanks,\nAda\nHere are mine. {from_ben}") fails Problem.no_name(7)
+  expect read(from_ada + from_ben.replace("Answers from: Ben\n", "")) fails Problem.not_an_answer(4)
+}
+
+test "a mail that has a name and a number, but no answers, is refused" {
+  expect read("Answers from: Ada\nLearner number: 7\n\nThanks,") fails Problem.not_an_answer(4)
+}
+
+// The reader from before text could follow the answers, which gives none for a text it refused.
+// It has its own copy of each rule, so that it stays as it was.
+fn read_strictly(text: Str) -> List<Learner>? {
+  var learners = List<Learner>(), name: Text? = none
+  for whole_line in text.lines() {
+    line = unicode.trim(unicode.split_prefix_where(whole_line, it => it == '>' or it.is_space()).1)
+    if line.is_empty() { continue }
+    number = line.strip_prefix("Learner number:").map(rest => unicode.trim(rest).to_int()) else none
+    if name.take() is some(named) {
+      learners.push(Learner { id: try number, name: named })
+    } else if line.strip_prefix("Answers from:") is some(rest) {
+      name = if rest.is_blank() { "Learner" } else { unicode.trim(rest) }
+    } else if edit learners.last() is some(learner) {
+      learner.answers.push(try strict_answer_in(line))
+    } else if number is not none or strict_answer_in(line) is not none {
+      return none
+    }
+  }
+
+  if name is none and not learners.is_empty() { learners } else { none }
+}
+
+fn strict_answer_in(line: Str) -> Answer? {
+  (asked, some(reply)) = line.cut(':') else return none
+  (expression, chosen) = (words.split(asked).join(" "), words.split(reply).join(" "))
+  (before, some(after)) = expression.cut_text(" y ") else return none
+  left = before.strip_prefix("x ").map(name => Operator { name, position: :infix })
+    else Operator { name: before, position: :prefix }
+  right = after.strip_suffix(" z").map(name => Operator { name, position: :infix })
+    else Operator { name: after, position: :postfix }
+  if not words.split("{left.name} {right.name}").all(it => can_be_in_a_name(it)) { return none }
+  if chosen == "{before} y" { return Answer { left, right, chosen: :left } }
+  if chosen == "y {after}" { return Answer { left, right, chosen: :right } }
+  if chosen == "not sure" { Answer { left, right, chosen: none } } else { none }
+}
+
+// The page writes none of these, but they've always been taken.
+const loose_lines: List<Text> = [
+  "",
+  "> >",
+  "Answers from:\nLearner number:-3",
+  "> Answers from:  Ben \n\n>Learner number: 8",
+  "Answers from: Answers from: Ada\nLearner number: +7",
+  "X Plus Y Times Z : Y times Z",
+  ">>\tnot  y equals z:NOT SURE\r",
+  "Ada y Ben: not sure",
+  "not y is\u{a0}null: y is null",
+]
+
+test "what was taken before gives the same learners and answers" (before: [u8; 2], picks: [u8]) {
+  lines = picks.map(at => loose_lines[Int(at) % loose_lines.size])
+  text = "{mail_text(before)}Answers from: Ada\nLearner number: 7\n{lines.join("\n")}"
+  expect read_strictly(text) == (some(read(text)) catch _ { none })
+}

@@ -6,6 +6,7 @@ with test_tabs
 
 const field = "Paste one learner’s answers, or several"
 const from_ada = "Answers from: Ada\nLearner number: 7\nnegative y power z: negative y\n"
+const cut_short = "not y and z: y an"
 
 test "answers go from a learner's browser to a designer's" {
   learner = open_tab("/", browser: "learner")
@@ -41,10 +42,10 @@ test "a learner who sends their answers twice counts once, and an old copy takes
 
 test "damaged text adds nobody, and stays in the field" {
   tab = open_tab("/?screen=learners")
-  tab.type(field, "{from_ada}Cheers")
+  tab.type(field, "{from_ada}{cut_short}")
   tab.click("Add these answers")
   expect text_of(tab, "#collected") == "Nothing was added. Line 4 isn’t an answer."
-  expect tab.count(css(".roster li")) == 1 and tab.value(field) == "{from_ada}Cheers"
+  expect tab.count(css(".roster li")) == 1 and tab.value(field) == "{from_ada}{cut_short}"
 }
 
 test "answers are opened from a file, and another kind of file is refused" {
@@ -142,7 +143,7 @@ test "every file is read, past a bad one, and each conflict needs its own yes" {
   tab.type(field, from_ada + from_ben)
   tab.click("Add these answers")
   tab.add_file("ada.txt", "text/plain", from_ada.replace(": negative y", ": y power z").bytes)
-  tab.add_file("note.txt", "text/plain", "{from_ben}Cheers".bytes)
+  tab.add_file("note.txt", "text/plain", "{from_ben}{cut_short}".bytes)
   tab.add_file("ben.txt", "text/plain", from_ben.replace(": negative y", ": y power z").bytes)
   tab.drop_files(css(".drop-zone"), ["ada.txt", "note.txt", "ben.txt"])
   expect tab.has_text(css("dialog"), "The copy in ada.txt has 1 answer,")
@@ -208,7 +209,7 @@ test "answers that the browser has no room for aren't called added, and stay in 
 
 test "dropped files that aren't stored say so first, and a bad one is still named" {
   tab = open_tab("/?screen=learners")
-  tab.add_file("note.txt", "text/plain", "{from_ada}Cheers".bytes)
+  tab.add_file("note.txt", "text/plain", "{from_ada}{cut_short}".bytes)
   tab.add_file("ada.txt", "text/plain", from_ada.bytes)
   tab.set_storage_full(true)
   tab.drop_files(css(".drop-zone"), ["note.txt", "ada.txt"])
