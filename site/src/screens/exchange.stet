@@ -92,7 +92,14 @@ pub view CollectAnswers() {
     <uploads.DropZone on.files={@waiting.push_back(value)}>
       <form on.submit={collect_pasted()}>
         <label for="sheets">"Paste one learner’s answers, or several"</label>
-        <textarea id="sheets" rows="3" spellcheck="false" value={edit @pasted}></textarea>
+        <textarea
+          id="sheets"
+          rows="3"
+          spellcheck="false"
+          aria-describedby="sheets-hint"
+          value={edit @pasted}
+        ></textarea>
+        <p id="sheets-hint" class="hint">"You can paste a whole mail, or several."</p>
         <div class="row">
           <button>"Add these answers"</button>
           <uploads.FileButton accept=".txt,text/plain" on.files={@waiting.push_back(value)}>

@@ -1,5 +1,5 @@
 import json
-import test_tabs { css, open_tab }
+import test_tabs { BrowserTab, css, open_tab }
 import ../helpers { heard, open_with, text_of }
 
 with test_tabs
@@ -282,4 +282,130 @@ test "each file that's opened in turn can replace the last" {
     tab.click("Replace")
     expect heard(tab) == "Replaced the answers from Ada."
   }
+}
+
+test "the field says that a whole mail can be pasted" {
+  tab = open_tab("/?screen=learners")
+  hint = text_of(tab, "#{tab.attribute(field, "aria-describedby") else "none"}")
+  expect hint == "You can paste a whole mail, or several." and tab.is_visible(hint)
+}
+
+const adas_copy = """
+  Answers from: Ada
+  Learner number: 7
+  x plus y times z: x plus y
+  not y equals z: not sure
+
+  """
+
+const short_mail = "Hello,\n{adas_copy}\nThanks,\nAda"
+
+const signed_mail = adas_copy + """
+  Viele Grüße
+  --
+  Ada | Compilers & tools
+  Room: 12
+  P.S. That was fun :-)
+  Sent from my phone
+  """
+
+fn add_pasted(tab: BrowserTab, text: Str) {
+  tab.paste(field, text)
+  tab.click("Add these answers")
+}
+
+fn pair_rows(tab: BrowserTab) -> List<Text> {
+  tab.click("Surprises")
+  tab.texts(css("tbody td")).chunks(4).list().map(row => row.join(" "))
+}
+
+test "a whole mail adds its answers, and none of its own text is kept" {
+  tab = open_tab("/?screen=learners")
+  add_pasted(tab, each(short_mail, signed_mail))
+  expect heard(tab) == "Added Ada, with 2 answers." and text_of(tab, "#collected") == heard(tab)
+  expect tab.value(field) == ""
+  stored = tab.stored(:local, "learners") else panic("Ada was added")
+  expect not ["Hello", "Thanks", "Viele", "Room", "phone"].any(word => stored.contains(word))
+  tab.reload()
+  expect tab.texts(css(".roster small"))[1] == "2 of 35 questions answered"
+  for target in ["Switch to Ada", "Copy my answers"] { tab.click(target) }
+  expect tab.copied() == adas_copy
+}
+
+test "two mails in one paste each add their own learner" {
+  tab = open_tab("/?screen=learners")
+  add_pasted(
+    tab,
+    adas_copy + """
+      Thanks,
+      Ada
+
+      From: Ben
+      Date: 8 January 2027, 09:30
+      Subject: Re: operators
+
+      Here are mine.
+      Answers from: Ben
+      Learner number: 8
+      x plus y times z: y times z
+
+      Cheers
+      """,
+  )
+  expect heard(tab) == "Added Ada, with 2 answers. Added Ben, with 1 answer."
+  expect pair_rows(tab) == ["“times” goes before “plus” 1 0 1", "“equals” goes before “not” 0 1 0"]
+}
+
+test "a reply that quotes an earlier copy adds the newer one" {
+  tab = open_tab("/?screen=learners")
+  add_pasted(tab, """
+    I did one more.
+    Answers from: Ada
+    Learner number: 7
+    x plus y times z: x plus y
+    not y equals z: not sure
+    x times y plus z: x times y
+
+    On Friday, Ada wrote:
+    > Answers from: Ada
+    > Learner number: 7
+    > x plus y times z: x plus y
+    > not y equals z: not sure
+    >
+    > Thanks,
+    > Ada
+    """)
+  expect heard(tab) == "Added Ada, with 3 answers. There’s nothing new from Ada."
+}
+
+test "a whole mail can be opened or dropped, and another signature adds nothing new" {
+  tab = open_tab("/?screen=learners")
+  tab.add_file("ada.txt", "text/plain", short_mail.replace("\n", "\r\n").bytes)
+  if each(true, false) {
+    tab.type(css("input[type=file]"), "ada.txt")
+  } else {
+    tab.drop_files(css(".drop-zone"), ["ada.txt"])
+  }
+
+  expect heard(tab) == "Added Ada, with 2 answers."
+  add_pasted(tab, signed_mail)
+  expect heard(tab) == "There’s nothing new from Ada."
+}
+
+test "a corrected copy with a note after it can replace the first" {
+  tab = open_tab("/?screen=learners")
+  add_pasted(tab, adas_copy)
+  add_pasted(tab, adas_copy.replace(": x plus y", ": y times z") + "Sorry, use this one.")
+  expect tab.is_visible("Replace the answers from Ada?")
+  expect tab.has_text(css("dialog"), "The pasted copy has 2 answers,")
+  tab.click("Replace")
+  expect pair_rows(tab).has("“times” goes before “plus” 0 0 1")
+}
+
+test "a mail with no answers is refused, and stays in the field" {
+  text = "Hello,\nI will do it tomorrow.\nThanks,\nAda"
+  tab = open_tab("/?screen=learners")
+  add_pasted(tab, text)
+  expect heard(tab).starts_with("Nothing was added. There are no answers in that.")
+  expect tab.value(field) == text and tab.count(css(".roster li")) == 1
 }
