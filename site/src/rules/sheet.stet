@@ -16,6 +16,9 @@ import ./words
 const name_label = "Answers from:"
 const number_label = "Learner number:"
 
+// What `utf8_lossy` puts in place of a character that it can't read.
+const unreadable = "\u{fffd}"
+
 pub fn write(learner: Learner) -> Text {
   header: List<Text> = ["{name_label} {learner.name}", "{number_label} {learner.id}"]
   (header + learner.answers.map(line_for)).join("\n") + "\n"
@@ -43,9 +46,7 @@ pub fn read(text: Str) -> List<Learner> {
   // text was part of a damaged sheet after all, and this is what's wrong with it.
   var interruption: Problem? = none
   for index, whole_line in text.lines() {
-    // A mail may have quoted it.
-    (_, unquoted) = unicode.split_prefix_where(whole_line, it => it == '>' or it.is_space())
-    line = unicode.trim(unquoted)
+    line = unquoted(whole_line)
     if line.is_empty() { continue }
     if name.take() is some(named) {
       id = number_in(line) else fail Problem.no_number(name_line)
@@ -73,6 +74,21 @@ pub fn read(text: Str) -> List<Learner> {
   if name is not none { fail Problem.no_number(name_line) }
   if learners.is_empty() { fail Problem.no_sheet }
   learners
+}
+
+// The text of a file that isn't UTF-8, as a mail may not be for one "ü" in its signature. It's none
+// if a learner's name would be garbled. An answer that's garbled is damaged, so `read` refuses it.
+pub fn salvage(bytes: [u8]) -> Text? {
+  if not bytes.contains(name_label) { return none }
+  text = bytes.utf8_lossy()
+  is_garbled = text.lines().any(it => unquoted(it).starts_with(name_label) and it.contains(unreadable))
+  if is_garbled { none } else { text }
+}
+
+// A mail may have quoted any line.
+fn unquoted(line: Str) -> Str {
+  (_, rest) = unicode.split_prefix_where(line, it => it == '>' or it.is_space())
+  unicode.trim(rest)
 }
 
 fn number_in(line: Str) -> Int? { unicode.trim(try line.strip_prefix(number_label)).to_int() }
@@ -110,7 +126,8 @@ fn answer_in(line: Str) -> Answer? {
 // Tells a last answer that's been cut short, wrapped or added to from the start of a sign-off. A y
 // isn't enough, as "gracias y saludos" has one, and nor is an x too, as in "x Ada y Ben".
 fn begins_like_an_answer(line: Str) -> Bool {
-  (_, unbulleted) = unicode.split_prefix_where(line, unicode.is_punctuation_or_symbol)
+  legible = line.replace(unreadable, "a")  // What was lost may have been a letter of a name.
+  (_, unbulleted) = unicode.split_prefix_where(legible, unicode.is_punctuation_or_symbol)
   (question, reply) = unbulleted.cut(':')
   asked = question_in(question) else return false
   if unicode.lower(question) != question { return false }

@@ -213,6 +213,18 @@ test "a mail that has a name and a number, but no answers, is refused" {
   expect read("Answers from: Ada\nLearner number: 7\n\nThanks,") fails Problem.not_an_answer(4)
 }
 
+fn in_latin_1(text: Str) -> List<u8> { text.char_list().map(letter => u8(Int(letter))) }
+
+fn read_latin_1(text: Str) -> List<Learner> { read(salvage(in_latin_1(text)) else "") }
+
+test "only a mail's own text may be in another encoding than UTF-8" {
+  expect read_latin_1("Grüß dich\n{from_ada}Viele Grüße\n{from_ben}Investigación y más: 12")
+    == read(from_ada + from_ben)
+  expect read_latin_1(from_ada.replace("Ada", "Jürgen")) fails Problem.no_sheet
+  expect read_latin_1("{from_ada}x größer y plus z: not sure") fails Problem.not_an_answer(4)
+  expect read_latin_1("{from_ada}über y is null: über y") fails Problem.not_an_answer(4)
+}
+
 // The reader from before text could follow the answers, which gives none for a text it refused.
 // It has its own copy of each rule, so that it stays as it was.
 fn read_strictly(text: Str) -> List<Learner>? {

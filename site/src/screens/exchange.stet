@@ -69,7 +69,7 @@ pub view CollectAnswers() {
     is_retry = not saved.are_answers_stored
     var messages = List<Text>(), problems = List<Text>()
     for file in files {
-      text = (await Files.read_text(file)) else ""
+      text = await text_in(file)
       name = Files.name(file)
       message = await collect(text, source: "The copy in {name}", is_retry) catch problem {
         complaint = "{name}: {problem.message()}"
@@ -110,6 +110,13 @@ pub view CollectAnswers() {
     </uploads.DropZone>
     if not @outcome.is_empty() { <p id="collected" class="alert">{@outcome}</p> }
   </section>
+}
+
+// A file that can't be read has no answers in it.
+fn text_in(file: File) -> Text {
+  if await Files.read_text(file) is some(text) { return text }
+  bytes = (await Files.read_bytes(file)) else return ""
+  sheet.salvage(bytes) else ""
 }
 
 // Returns a sentence for each learner in the text, which is only true if the answers are then

@@ -392,6 +392,13 @@ test "a whole mail can be opened or dropped, and another signature adds nothing 
   expect heard(tab) == "There’s nothing new from Ada."
 }
 
+test "a file isn't refused for a sign-off that isn't UTF-8" {
+  tab = open_tab("/?screen=learners")
+  tab.add_file("ada.txt", "text/plain", concat([adas_copy, "Viele Gr", [0xfc, 0xdf], "e"]))
+  tab.type(css("input[type=file]"), "ada.txt")
+  expect heard(tab) == "Added Ada, with 2 answers."
+}
+
 test "a corrected copy with a note after it can replace the first" {
   tab = open_tab("/?screen=learners")
   add_pasted(tab, adas_copy)
