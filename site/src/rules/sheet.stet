@@ -40,33 +40,46 @@ pub type Problem = no_sheet | no_name(line: Int) | no_number(line: Int) | not_an
 
 // Reads one sheet, or several, and passes over the mail's own text before and after each.
 pub fn read(text: Str) -> List<Learner> {
+  // Each learner gets just the answers between their name and the next, whatever else is there. So
+  // none is passed over, or given to someone else.
+  claim if succeeds {
+    result.flat_map(lines_of) == text.lines().flat_map(name_or_answer)
+  }
+
   var learners = List<Learner>(), name: Text? = none, name_line = 0
 
   // Set once other text has followed a learner's answers. If one more answer then turns up, that
   // text was part of a damaged sheet after all, and this is what's wrong with it.
   var interruption: Problem? = none
-  for index, whole_line in text.lines() {
-    line = unquoted(whole_line)
-    if line.is_empty() { continue }
+  lines = text.lines()
+  for index, written in lines {
+    invariant lines[..index].flat_map(name_or_answer)
+      == learners.flat_map(lines_of) + if name is some(named) { [Line.name(named)] } else { [] }
+
+    spec before = learners
+    line = classify(written)
+    if line is :blank { continue }
     if name.take() is some(named) {
-      id = number_in(line) else fail Problem.no_number(name_line)
+      :number(id) = line else fail Problem.no_number(name_line)
       learners.push(Learner { id, name: named })
-    } else if line.strip_prefix(name_label) is some(rest) {
-      name = if rest.is_blank() { "Learner" } else { unicode.trim(rest) }
+    } else if line is :name(named) {
+      name = named
       name_line = index + 1
       interruption = none
     } else if edit learners.last() is some(learner) {
-      if answer_in(line) is some(answer) {
+      if line is :answer(answer) {
         if interruption is some(problem) { fail problem }
+        spec added = answer
         learner.answers.push(answer)
+        proof one_more_answer(before, learners, added)
       } else if interruption is none {
         problem = Problem.not_an_answer(index + 1)
-        if learner.answers.is_empty() or begins_like_an_answer(line) { fail problem }
+        if learner.answers.is_empty() or begins_like_an_answer(unquoted(written)) { fail problem }
         interruption = problem
-      } else if number_in(line) is not none {
+      } else if line is :number(_) {
         interruption = Problem.no_name(index + 1)
       }
-    } else if number_in(line) is not none or answer_in(line) is not none {
+    } else if line is :number(_) | :answer(_) {
       fail Problem.no_name(index + 1)
     }
   }
@@ -76,13 +89,43 @@ pub fn read(text: Str) -> List<Learner> {
   learners
 }
 
+spec fn lines_of(learner: Learner) -> [Line] {
+  [Line.name(learner.name)] + learner.answers.map(it => Line.answer(it))
+}
+
+spec fn name_or_answer(written: Str) -> [Line] {
+  line = classify(written)
+  if line is :name(_) | :answer(_) { [line] } else { [] }
+}
+
+proof fn one_more_answer(before: [Learner], after: [Learner], answer: Answer) {
+  require before.size > 0 and after.size == before.size
+  require after[..after.size - 1] == before[..before.size - 1]
+  require after[after.size - 1].name == before[before.size - 1].name
+  require after[after.size - 1].answers == before[before.size - 1].answers + [answer]
+  claim after.flat_map(lines_of) == before.flat_map(lines_of) + [Line.answer(answer)]
+}
+
 // The text of a file that isn't UTF-8, as a mail may not be for one "ü" in its signature. It's none
 // if a learner's name would be garbled. An answer that's garbled is damaged, so `read` refuses it.
 pub fn salvage(bytes: [u8]) -> Text? {
   if not bytes.contains(name_label) { return none }
   text = bytes.utf8_lossy()
-  is_garbled = text.lines().any(it => unquoted(it).starts_with(name_label) and it.contains(unreadable))
+  is_garbled = text.lines().any(line => classify(line) is :name(name) and name.contains(unreadable))
   if is_garbled { none } else { text }
+}
+
+type Line = blank | name(Text) | number(Int) | answer(Answer) | other
+
+fn classify(written: Str) -> Line {
+  line = unquoted(written)
+  if line.is_empty() { return :blank }
+  if line.strip_prefix(name_label) is some(rest) {
+    return :name(if rest.is_blank() { "Learner" } else { unicode.trim(rest) })
+  }
+
+  if number_in(line) is some(id) { return :number(id) }
+  if answer_in(line) is some(answer) { :answer(answer) } else { :other }
 }
 
 // A mail may have quoted any line.
