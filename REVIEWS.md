@@ -111,3 +111,70 @@ These follow README.md's rules or its stated gaps, but could hurt someone.
 - **The largest input:** 60 operators, and 10 learners with 3,595 answers each. The paste took 2.9 s,
   *Surprises* 2.3 s, *Ranking* 0.7 s and an answer 0.3 s.
 - **Not tried:** a real screen reader, "Read aloud", and any browser but Chromium.
+
+## 9 January 2027, a second review, of commit c13d5ef
+
+This one looked where the first didn't: the focus, "Read aloud", the browser around the page, and a
+large class. It found one small bug, which loses no answers. The code hasn't changed since the first
+review, so its two bugs are still open. All that's below was seen in the released page, in Chromium.
+The numbers carry on from the first review's.
+
+### Bug 3: "Rows per page" vanishes as it's used, and the focus jumps to the top of *Surprises*
+
+**Input.** Save the preset C at *Table*, and answer its 72 questions with 1. At *Surprises*, Tab to
+"Rows per page", under "1–25 of 44". Press the down arrow once, as one does to hear the next choice.
+
+**Right answer.** It says 50 and keeps the focus, and the up arrow goes back to 25. SPEC.md asks for a
+page that's friendly to a screen reader, and can be read by keyboard.
+
+**What it did.** It showed all 44 rows, and the control was gone. Nothing was announced. The focus
+went to the top of the screen, so the next Tab reached "Copy this list as text", above the table that
+was being read. The control only came back after leaving *Surprises* and returning.
+
+### For the owner to decide
+
+8. **Should the warning on a link be heard on the way to its button?** Save a table of your own, and
+   open a link to another. The focus is on the heading, and Tab goes to "Start the questions". "This
+   replaces the table…" is plain text between them, and is neither announced nor the button's
+   description. So Tab and Enter lose a designer's table unwarned, and Back doesn't restore it.
+9. **Should "Added" outlast a crash?** Save a table, add Ada's copy, and kill the browser 1, 4, 10 or
+   30 s after "Added Ada, with 2 answers." On restarting, she's gone. A learner added 75 s before was
+   kept. `stet doc storage.slot` warns of this, but README.md's Limits don't.
+10. **Should a question that another tab has changed be announced?** In one tab, hear "Question 2 of
+    35. not y equals z". Answer it in a second tab, and go back to the first. It shows "x times y plus
+    z", but its status line still has question 2. Pressing 2 is recorded against "times" and "plus",
+    with no word of the change.
+11. **Should deleting the current learner hand the questions to someone whose answers were sent?** Add
+    Ada's copy, and delete the empty "Learner 1". The focus goes to "Answering now: Ada". A designer
+    who then tries a question adds to her answers, and her own copy gives "There’s nothing new from Ada."
+12. **Should the *Questions* link on an invitation lead to Sprout?** A new learner who opens a link has
+    "Questions" in the navigation, marked as the current page. Following it drops the invitation, and
+    asks about Sprout. With question 1 above, those answers can then count for the real language.
+13. **Should "Try an expression" know a decimal number?** Under `left: times *`, `left: plus +`,
+    `left: joined with .`, "1.5 times x" groups as "1 joined with (5 times x)". Under Sprout it's
+    refused with "No operator has the symbol .. Put spaces between symbols."
+14. **Should Undo say which answer it took?** Answer a round, Keep going, and answer one more. Accept a
+    revised link with a new round, and press U. It says "Taken back." and repeats the question that
+    was already showing, though the answer that it removed was to another.
+15. **Should "Read aloud" say a screen's first question?** With it on, go from *Questions* to *Drill*.
+    The voice says nothing until a key is pressed. It says nothing at *Ranking* either.
+16. **Should these names and symbols work?** `postfix: squared ²` and `prefix: sum Σ` are saved with no
+    symbol, as operators named "squared ²" and "sum σ". An operator "bit_and" can be called "bit and"
+    in an `ask:` line, but not in a typed reply or in "Try an expression".
+
+### What else was tried, and held
+
+- **The keyboard:** 5,400 random steps of keys, pastes, links, Back and reloads, with no crash. The
+  focus was only dropped on leaving an open dialog by Back or a link, and on dismissing a notice. The
+  number keys still answered after Back and after a notice. Also Undo from a button that it removes,
+  a held Enter on Undo, and bursts of keys at *Questions* and *Drill* with the processor slowed 20 times.
+- **What's heard:** Chromium's accessibility tree of *Questions*, *Surprises* and an invitation, and
+  the words that "Read aloud" hands to the voice.
+- **The browser:** a folder with a space and an accent, plain http, storage that's blocked or in the
+  first version's form, Back after another tab's changes, Back during "Replace?", a download, and each
+  screen at 320 pixels. Two copies of the page in different folders of one host share their storage.
+- **Odd input:** learners' names that look like a sheet's lines or like HTML, learner numbers that are
+  negative or near 2⁶³, and the caret's place after a mistake in a table that has emoji.
+- **A large class:** under 28 operators, 300 learners with 30 answers each took 2 s to paste, or 4.5 s
+  as 300 files, and 0.3 s at *Surprises*. Sixty files of all 598 answers took 4.3 s.
+- **Not tried:** a real screen reader, a real voice, and any browser but Chromium.
