@@ -416,3 +416,64 @@ test "a mail with no answers is refused, and stays in the field" {
   expect heard(tab).starts_with("Nothing was added. There are no answers in that.")
   expect tab.value(field) == text and tab.count(css(".roster li")) == 1
 }
+
+const quoted_printable_mail = """
+  Subject: operators
+  Content-Type: text/plain; charset=UTF-8
+  Content-Transfer-Encoding: quoted-printable
+
+  Answers from: Ada
+  Learner number: 7
+  x plus y fois z: y fois z
+  x plus y =C3=A9gal z: y =C3=A9gal z
+  x =C3=A9gal y fois z: x =C3=A9gal y
+
+  Merci
+  """
+
+const not_added = "looks like an answer, but wasn’t added."
+
+fn add_file(tab: BrowserTab, name: Str, contents: [u8]) {
+  tab.add_file(name, "text/plain", contents)
+  tab.drop_files(css(".drop-zone"), [name])
+}
+
+test "a saved mail's garbled answers are warned of, and can then be pasted" {
+  tab = open_with("left: fois\nleft: plus\nleft: égal")
+  tab.click("Learners")
+  add_file(tab, "a.txt", quoted_printable_mail.bytes)
+  expect heard(tab) == "Added Ada, with 1 answer. a.txt: Line 8 {not_added} There are 2 such lines."
+  add_pasted(tab, quoted_printable_mail.replace("=C3=A9", "é"))
+  expect heard(tab) == "Updated Ada."
+  expect tab.texts(css(".roster small"))[1] == "3 of 9 questions answered"
+}
+
+test "a last answer in Shift-JIS is warned of" {
+  plus: List<u8> = [0x83, 0x76, 0x83, 0x89, 0x83, 0x58]
+  legible = "Answers from: Ada\nLearner number: 7\nx times y times z: x times y\n"
+  tab = open_with("left: times\nleft: プラス")
+  tab.click("Learners")
+  add_file(tab, "b.txt", concat([legible, "x ", plus, " y times z: x ", plus, " y\n"]))
+  expect heard(tab) == "Added Ada, with 1 answer. b.txt: Line 4 {not_added}"
+}
+
+test "a wrapped answer or a run-together copy is warned of, and stays in the field" {
+  (after, warning) = each(
+    ("x times y\nplus z: x times y", "Line 5 {not_added} There are 2 such lines."),
+    (
+      "Here you go. Answers from: Ben Learner number: 8 x plus y times z: y times z",
+      "Line 5 {not_added}",
+    ),
+  )
+
+  tab = open_tab("/?screen=learners")
+  add_pasted(tab, "{adas_copy}{after}")
+  expect heard(tab) == "Added Ada, with 2 answers. {warning}"
+  expect text_of(tab, "#collected") == heard(tab) and tab.value(field) == "{adas_copy}{after}"
+}
+
+test "a line with just a colon or just a y isn't warned of" {
+  tab = open_tab("/?screen=learners")
+  add_pasted(tab, "{adas_copy}gracias y saludos\nRoom: 12\nSubject: Re: operators")
+  expect heard(tab) == "Added Ada, with 2 answers." and tab.value(field) == ""
+}
