@@ -38,12 +38,25 @@ fn line_for(answer: Answer) -> Text {
 
 pub type Problem = no_sheet | no_name(line: Int) | no_number(line: Int) | not_an_answer(line: Int)
 
+// `doubtful_lines` has the number of each line that was passed over, but looks like an answer.
+pub data Contents { learners: List<Learner>, doubtful_lines: List<Int> }
+
 // Reads one sheet, or several, and passes over the mail's own text before and after each.
-pub fn read(text: Str) -> List<Learner> {
+pub fn read(text: Str) -> Contents {
   // Each learner gets just the answers between their name and the next, whatever else is there. So
   // none is passed over, or given to someone else.
   claim if succeeds {
-    result.flat_map(lines_of) == text.lines().flat_map(name_or_answer)
+    result.learners.flat_map(lines_of) == text.lines().flat_map(name_or_answer)
+  }
+
+  // Any other line that looks like an answer is listed, in order, and no more are.
+  claim if succeeds {
+    result.doubtful_lines
+      == range_list(0, text.lines().size)
+        .filter(at => {
+          name_or_answer(text.lines()[at]).is_empty() and looks_like_an_answer(text.lines()[at])
+        })
+        .map(at => at + 1)
   }
 
   var learners = List<Learner>(), name: Text? = none, name_line = 0
@@ -86,7 +99,7 @@ pub fn read(text: Str) -> List<Learner> {
 
   if name is not none { fail Problem.no_number(name_line) }
   if learners.is_empty() { fail Problem.no_sheet }
-  learners
+  Contents { learners, doubtful_lines: [] }
 }
 
 spec fn lines_of(learner: Learner) -> [Line] {
@@ -179,6 +192,17 @@ fn begins_like_an_answer(line: Str) -> Bool {
   not chosen.is_empty() and [asked.left_part, asked.right_part, "not sure"].any(choice => {
     choice.starts_with(chosen) or chosen.starts_with(choice)
   })
+}
+
+// A sign-off can't always be told from a damaged answer, so this is a rough rule, and only warns.
+fn looks_like_an_answer(line: Str) -> Bool {
+  var spaced = ""
+  for letter in unicode.lower(unquoted(line)).chars {
+    spaced.push_char(if letter == ':' or letter.is_space() { ' ' } else { letter })
+  }
+
+  values = ["x", "y", "z"].count(value => spaced.words().list().has(value))
+  values + (if line.has(':') { 1 } else { 0 }) >= 2
 }
 
 fn tidy(text: Str) -> Text { words.split(text).join(" ") }

@@ -4,6 +4,8 @@ import ./table_text
 
 const sample = "postfix: is null\nprefix: not, not sure\nleft: divided by, größer"
 
+fn learners_in(text: Str) -> List<Learner> { read(text).learners }
+
 test "a sheet has a plain line for each answer" {
   answers =
     answers_of(table_of(sample), ["(not y) is null", "x größer (y divided by z)", "not y größer z"])
@@ -20,8 +22,8 @@ test "a sheet has a plain line for each answer" {
 test "sheets read back, even when they're quoted in a mail" (picks: List<(u8, Side?)>, id: Int) {
   ada = Learner { id, name: "Ada: Jr", answers: generated_answers(table_of(sample), picks) }
   ben = Learner { id: 2, name: "Ben" }
-  expect read(write(ada)) == [ada]
-  expect read("Hello!\n\n{write(ben)}\n{write(ada)}".replace("\n", "\r\n> ")) == [ben, ada]
+  expect learners_in(write(ada)) == [ada]
+  expect learners_in("Hello!\n\n{write(ben)}\n{write(ada)}".replace("\n", "\r\n> ")) == [ben, ada]
 }
 
 // Some of the words that a sheet uses for itself, and some whose case or spacing is awkward.
@@ -53,19 +55,19 @@ test "sheets read back whatever the operators are called" (names: [[u8; 2]; 3], 
     answers: questions_in(table).map(it => Answer.to(it, chosen)),
   }
 
-  expect read(write(learner)) == [learner]
+  expect learners_in(write(learner)) == [learner]
 }
 
 test "a sheet reads back whatever its learner is called" (typed: Text) {
   // A field for a name has one line, and the roster trims it.
   name = unicode.trim(typed.replace("\n", "").replace("\r", ""))
   if name.is_blank() { return }
-  expect read(write(Learner { id: 1, name })) == [Learner { id: 1, name }]
+  expect learners_in(write(Learner { id: 1, name })) == [Learner { id: 1, name }]
 }
 
 test "a file may begin with a byte order mark" {
   ada = Learner { id: 1, name: "Ada" }
-  expect read("\u{feff}{write(ada)}") == [ada]
+  expect learners_in("\u{feff}{write(ada)}") == [ada]
 }
 
 test "a damaged sheet is refused by its line" {
@@ -99,7 +101,7 @@ test "whichever lines are damaged, no other answer goes missing" (damage: [(u8, 
     lines[at] = if is_lost { "" } else { "Hello! {lines[at]}" }
   }
 
-  found = read(lines.join("\n")) catch _ { return }
+  found = learners_in(lines.join("\n")) catch _ { return }
   intact = lines.count(line => answers.any(answer => line == line_for(answer)))
   expect found.sum(learner => learner.answers.size) == intact
 }
@@ -107,7 +109,7 @@ test "whichever lines are damaged, no other answer goes missing" (damage: [(u8, 
 test "a sheet may have the invisible spaces of a mail, or of files that were joined" {
   (ada, ben) = (Learner { id: 1, name: "Ada" }, Learner { id: 2, name: "Ben" })
   gap = each("\u{a0}\n", ">\u{a0}>\u{a0}", "\u{feff}")
-  expect read("{write(ada)}{gap}{write(ben)}") == [ada, ben]
+  expect learners_in("{write(ada)}{gap}{write(ben)}") == [ada, ben]
 }
 
 const from_ada = "Answers from: Ada\nLearner number: 7\nx plus y times z: x plus y\n"
@@ -143,7 +145,7 @@ const mail_lines: List<Text> = [
 
 test "any line of a mail's own may come straight after the answers" {
   (line, quote) = (mail_lines[each(0..mail_lines.size)], each("", "> "))
-  expect read("{from_ada}{quote}{line}") == read(from_ada)
+  expect learners_in("{from_ada}{quote}{line}") == learners_in(from_ada)
 }
 
 fn mail_text(picks: [u8]) -> Text {
@@ -163,7 +165,7 @@ test "the text after each learner's answers makes no difference" (first: Mail, m
     learners.push(learner)
   }
 
-  expect read(text) == learners
+  expect learners_in(text) == learners
 }
 
 test "a signature may have any characters" (signature: Text) {
@@ -171,12 +173,13 @@ test "a signature may have any characters" (signature: Text) {
   if signature.contains("Answers from:") { return }
   if signature.lines().any(line => strict_answer_in(line.replace(">", "")) is not none) { return }
   sign_off = "Thanks,\n{signature}"
-  expect read("{from_ada}{sign_off}\n{from_ben}{sign_off}") == read(from_ada + from_ben)
+  expect learners_in("{from_ada}{sign_off}\n{from_ben}{sign_off}")
+    == learners_in(from_ada + from_ben)
 }
 
 test "a postscript may set out a question on a line of its own" {
-  expect read("{from_ada}P.S. This was hard:\nx plus y times z\nnot y equals z: why?")
-    == read(from_ada)
+  expect learners_in("{from_ada}P.S. This was hard:\nx plus y times z\nnot y equals z: why?")
+    == learners_in(from_ada)
 }
 
 test "a damaged last answer isn't taken for a sign-off" {
@@ -215,11 +218,11 @@ test "a mail that has a name and a number, but no answers, is refused" {
 
 fn in_latin_1(text: Str) -> List<u8> { text.char_list().map(letter => u8(Int(letter))) }
 
-fn read_latin_1(text: Str) -> List<Learner> { read(salvage(in_latin_1(text)) else "") }
+fn read_latin_1(text: Str) -> List<Learner> { learners_in(salvage(in_latin_1(text)) else "") }
 
 test "only a mail's own text may be in another encoding than UTF-8" {
   expect read_latin_1("Grüß dich\n{from_ada}Viele Grüße\n{from_ben}Investigación y más: 12")
-    == read(from_ada + from_ben)
+    == learners_in(from_ada + from_ben)
   expect read_latin_1(from_ada.replace("Ada", "Jürgen")) fails Problem.no_sheet
   expect read_latin_1("{from_ada}x größer y plus z: not sure") fails Problem.not_an_answer(4)
   expect read_latin_1("{from_ada}über y is null: über y") fails Problem.not_an_answer(4)
@@ -277,5 +280,51 @@ const loose_lines: List<Text> = [
 test "what was taken before gives the same learners and answers" (before: [u8; 2], picks: [u8]) {
   lines = picks.map(at => loose_lines[Int(at) % loose_lines.size])
   text = "{mail_text(before)}Answers from: Ada\nLearner number: 7\n{lines.join("\n")}"
-  expect read_strictly(text) == (some(read(text)) catch _ { none })
+  expect read_strictly(text) == (some(learners_in(text)) catch _ { none })
+}
+
+// What a line may be made of, and which of the four signs of an answer each is.
+table Piece | text: Str | sign: Str {
+  x         | "x"       | "x"
+  y         | "y"       | "y"
+  z         | "z"       | "z"
+  capital   | "Z"       | "z"
+  word      | "times"   | ""
+  longer    | "xy"      | ""
+  comma     | "y,"      | ""
+  encoded   | "=C3=A9x" | ""
+}
+
+table Gap | text: Str {
+  space   | " "
+  tab     | "\t"
+  hard    | "\u{a0}"
+  colon   | ":"
+}
+
+data Prose { is_quoted: Bool, pieces: List<(Piece, Gap)> } where pieces.size <= 5
+
+test "a line is doubtful just if it has two of a colon, x, y and z" (
+  greetings: [Prose],
+  rest: [Prose],
+) {
+  var text = "", expected = List<Int>()
+  for (lines, ending) in [(greetings, "{from_ada}Thanks,\n"), (rest, "{from_ben}")] {
+    for line in lines {
+      var signs = Set<Text>()
+      if line.is_quoted { text.add(">") }
+      for (piece, gap) in line.pieces {
+        text.add("{piece.text}{gap.text}")
+        if not piece.sign.is_empty() { signs.add(piece.sign) }
+        if gap == :colon { signs.add(":") }
+      }
+
+      text.add("?\n")  // So it's never a whole answer.
+      if signs.size >= 2 { expected.push(text.lines().size) }
+    }
+
+    text.add(ending)
+  }
+
+  expect read(text).doubtful_lines == expected
 }

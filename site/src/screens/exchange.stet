@@ -123,7 +123,7 @@ fn text_in(file: File) -> Text {
 // stored. In a retry after a save that failed, the page may have them already.
 fn collect(text: Str, source: Str, is_retry: Bool) -> Text {
   var sentences = List<Text>()
-  for sent in sheet.read(text) { sentences.push(await take_in(sent, source, is_retry)) }
+  for sent in sheet.read(text).learners { sentences.push(await take_in(sent, source, is_retry)) }
   sentences.join(" ")
 }
 

@@ -477,3 +477,32 @@ test "a line with just a colon or just a y isn't warned of" {
   add_pasted(tab, "{adas_copy}gracias y saludos\nRoom: 12\nSubject: Re: operators")
   expect heard(tab) == "Added Ada, with 2 answers." and tab.value(field) == ""
 }
+
+// Adds the text as a paste, or as a file that has another after it.
+fn deliver(tab: BrowserTab, text: Str, is_file: Bool) {
+  if not is_file { return add_pasted(tab, text) }
+  tab.add_file("a.txt", "text/plain", text.bytes)
+  tab.add_file("b.txt", "text/plain", sheet_with("Ben", 8, [true]).bytes)
+  tab.drop_files(css(".drop-zone"), ["a.txt", "b.txt"])
+}
+
+test "whatever becomes of a mail's answers, the outcome ends with its doubtful lines" {
+  (known, choice) = each(
+    (sheet_with("Cy", 9, [true]), ""),
+    (sheet_with("Ada", 7, [true]), ""),
+    (sheet_with("Ada", 7, [true, true]), ""),
+    (sheet_with("Ada", 7, [false]), "Replace"),
+    (sheet_with("Ada", 7, [false]), "Keep what’s here"),
+  )
+
+  (is_file, is_full) = (each(false, true), each(false, true))
+  tab = open_tab("/?screen=learners")
+  add_pasted(tab, known)
+  tab.set_storage_full(is_full)
+  text = "Hello,\nSubject: x plus y\n{sheet_with("Ada", 7, [true, true])}x times y\nAda"
+  deliver(tab, text, is_file)
+  if not choice.is_empty() { tab.click(choice) }
+  source = if is_file { "a.txt: " } else { "" }
+  expect heard(tab).ends_with(". {source}Line 2 {not_added} There are 2 such lines.")
+  expect text_of(tab, "#collected") == heard(tab) and (is_file or tab.value(field) == text)
+}
