@@ -51,15 +51,11 @@ pub fn read(text: Str) -> Contents {
 
   // Any other line that looks like an answer is listed, in order, and no more are.
   claim if succeeds {
-    result.doubtful_lines
-      == range_list(0, text.lines().size)
-        .filter(at => {
-          name_or_answer(text.lines()[at]).is_empty() and looks_like_an_answer(text.lines()[at])
-        })
-        .map(at => at + 1)
+    result.doubtful_lines == doubtful_among(text.lines(), text.lines().size)
   }
 
   var learners = List<Learner>(), name: Text? = none, name_line = 0
+  var doubtful_lines = List<Int>()
 
   // Set once other text has followed a learner's answers. If one more answer then turns up, that
   // text was part of a damaged sheet after all, and this is what's wrong with it.
@@ -69,8 +65,14 @@ pub fn read(text: Str) -> Contents {
     invariant lines[..index].flat_map(name_or_answer)
       == learners.flat_map(lines_of) + if name is some(named) { [Line.name(named)] } else { [] }
 
+    invariant doubtful_lines == doubtful_among(lines, index)
+
     spec before = learners
     line = classify(written)
+    if line is not :name(_) | :answer(_) and looks_like_an_answer(written) {
+      doubtful_lines.push(index + 1)
+    }
+
     if line is :blank { continue }
     if name.take() is some(named) {
       :number(id) = line else fail Problem.no_number(name_line)
@@ -99,7 +101,7 @@ pub fn read(text: Str) -> Contents {
 
   if name is not none { fail Problem.no_number(name_line) }
   if learners.is_empty() { fail Problem.no_sheet }
-  Contents { learners, doubtful_lines: [] }
+  Contents { learners, doubtful_lines }
 }
 
 spec fn lines_of(learner: Learner) -> [Line] {
@@ -109,6 +111,12 @@ spec fn lines_of(learner: Learner) -> [Line] {
 spec fn name_or_answer(written: Str) -> [Line] {
   line = classify(written)
   if line is :name(_) | :answer(_) { [line] } else { [] }
+}
+
+spec fn doubtful_among(lines: [Str], count: Int) -> [Int] {
+  range_list(0, count)
+    .filter(at => name_or_answer(lines[at]).is_empty() and looks_like_an_answer(lines[at]))
+    .map(at => at + 1)
 }
 
 proof fn one_more_answer(before: [Learner], after: [Learner], answer: Answer) {
@@ -206,6 +214,12 @@ fn looks_like_an_answer(line: Str) -> Bool {
 }
 
 fn tidy(text: Str) -> Text { words.split(text).join(" ") }
+
+pub fn Contents.warning(self) -> Text? {
+  warning = "Line {try @doubtful_lines.first()} looks like an answer, but wasn’t added."
+  count = @doubtful_lines.size
+  if count == 1 { warning } else { "{warning} There are {count.with_commas()} such lines." }
+}
 
 pub fn Problem.message(self) -> Text {
   match self {

@@ -45,12 +45,14 @@ pub view CollectAnswers() {
     skip if running
 
     is_retry = not saved.are_answers_stored
-    message = await collect(copy @pasted, source: "The pasted copy", is_retry) catch problem {
+    contents = sheet.read(@pasted) catch problem {
       return tell("Nothing was added. {problem.message()}")
     }
 
-    if not saved.are_answers_stored { return tell(not_stored) }
-    @pasted = ""
+    taken_in = await collect(contents, source: "The pasted copy", is_retry)
+    message = if saved.are_answers_stored { taken_in } else { "{not_stored}" }
+    if contents.warning() is some(warning) { return tell("{message} {warning}") }
+    if saved.are_answers_stored { @pasted = "" }
     tell(message)
   }
 
@@ -67,24 +69,26 @@ pub view CollectAnswers() {
 
   fn collect_files(files: List<File>) {
     is_retry = not saved.are_answers_stored
-    var messages = List<Text>(), problems = List<Text>()
+    var messages = List<Text>(), problems = List<Text>(), warnings = List<Text>()
     for file in files {
       text = await text_in(file)
       name = Files.name(file)
-      message = await collect(text, source: "The copy in {name}", is_retry) catch problem {
+      contents = sheet.read(text) catch problem {
         complaint = "{name}: {problem.message()}"
         problems.push(complaint)
-        complaint
+        messages.push(complaint)
+        continue
       }
 
-      messages.push(message)
+      messages.push(await collect(contents, source: "The copy in {name}", is_retry))
+      if contents.warning() is some(warning) { warnings.push("{name}: {warning}") }
     }
 
     if problems.size < files.size and not saved.are_answers_stored {
       messages = [not_stored] + problems
     }
 
-    tell(messages.join(" "))
+    tell((messages + warnings).join(" "))
   }
 
   <section aria-labelledby="collect-heading">
@@ -121,9 +125,9 @@ fn text_in(file: File) -> Text {
 
 // Returns a sentence for each learner in the text, which is only true if the answers are then
 // stored. In a retry after a save that failed, the page may have them already.
-fn collect(text: Str, source: Str, is_retry: Bool) -> Text {
+fn collect(contents: sheet.Contents, source: Str, is_retry: Bool) -> Text {
   var sentences = List<Text>()
-  for sent in sheet.read(text).learners { sentences.push(await take_in(sent, source, is_retry)) }
+  for sent in contents.learners { sentences.push(await take_in(sent, source, is_retry)) }
   sentences.join(" ")
 }
 
