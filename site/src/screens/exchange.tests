@@ -506,3 +506,44 @@ test "whatever becomes of a mail's answers, the outcome ends with its doubtful l
   expect heard(tab).ends_with(". {source}Line 2 {not_added} There are 2 such lines.")
   expect text_of(tab, "#collected") == heard(tab) and (is_file or tab.value(field) == text)
 }
+
+const correction = adas_copy.replace(": x plus y", ": y times z")
+const agreed = "“times” goes before “plus” 0 0 1"
+const passed_over = "Passed over a quoted copy from Ada."
+
+fn quoted(text: Str, mark: Str = "> ") -> Text {
+  text.lines().map(line => "{mark}{line}\n").join("")
+}
+
+fn is_asking(tab: BrowserTab) -> Bool { tab.count(css("dialog[open]")) > 0 }
+
+test "a correction that quotes the earlier copy is asked about once, and kept" {
+  tab = open_tab("/?screen=learners")
+  add_pasted(tab, adas_copy)
+  add_pasted(tab, "Sorry, use this one.\n{correction}\nOn Friday, Ada wrote:\n{quoted(adas_copy)}")
+  tab.click("Replace")
+  expect not is_asking(tab)
+  expect heard(tab) == "Replaced the answers from Ada. {passed_over}" and tab.value(field) == ""
+  expect pair_rows(tab).has(agreed)
+}
+
+test "a correction that's the first thing pasted is kept, wherever it quotes the earlier copy" {
+  earlier = "On Friday, Ada wrote:\n{quoted(adas_copy)}"
+  (text, outcome) = each(
+    ("Sorry, use this one.\n{correction}\n{earlier}", "Added Ada, with 2 answers. {passed_over}"),
+    ("{earlier}\nSorry, use this one.\n{correction}", "{passed_over} Added Ada, with 2 answers."),
+  )
+
+  tab = open_tab("/?screen=learners")
+  add_pasted(tab, text)
+  expect not is_asking(tab)
+  expect heard(tab) == outcome and pair_rows(tab).has(agreed)
+}
+
+test "of a correction and an earlier copy that isn't quoted, the dialog says which it means" {
+  tab = open_tab("/?screen=learners")
+  add_pasted(tab, "Sorry, use this one.\n{correction}\nOriginal message\n{adas_copy}")
+  expect tab.has_text(css("dialog"), "The pasted copy has 2 answers, begins at line 8, and")
+  tab.click("Keep what’s here")
+  expect not is_asking(tab) and pair_rows(tab).has(agreed)
+}
