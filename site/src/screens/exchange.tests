@@ -547,3 +547,69 @@ test "of a correction and an earlier copy that isn't quoted, the dialog says whi
   tab.click("Keep what’s here")
   expect not is_asking(tab) and pair_rows(tab).has(agreed)
 }
+
+// From the least deeply quoted to the most.
+table Quoting | mark: Str {
+  plain       | ""
+  once        | "  > "
+  twice       | ">>"
+  thrice      | "> > > "
+}
+
+data Draft { sender: Sender, quoting: Quoting, picks: List<Bool>, replaces: Bool }
+  where 1 <= picks.size <= 2
+
+type Thread = List<Draft> where 1 <= it.size <= 4
+
+fn disagree(a: [Bool], b: [Bool]) -> Bool {
+  a[0] != b[0] or (a.size + b.size == 4 and a[1] != b[1])
+}
+
+test "a thread's copies are taken in turn, but for those that a less quoted one disagrees with" (
+  thread: Thread,
+) {
+  set_time_limit(120s)
+  var text = "", first_lines = List<Int>()
+  for draft in thread {
+    first_lines.push(text.lines().size + 1)
+    sent = sheet_with(draft.sender.name, Int(draft.sender), draft.picks)
+    text.add(quoted("{sent}Thanks,", mark: draft.quoting.mark))
+  }
+
+  tab = open_tab("/?screen=learners")
+  add_pasted(tab, text)
+  var kept = Map<Text, List<Bool>>(), sentences = List<Text>()
+  for at, draft in thread {
+    (name, answers) = (draft.sender.name, draft.picks.size.with_noun("answer", "answers"))
+    copies = thread.filter(it => it.sender == draft.sender)
+    known = kept.get(name) else []
+    if copies.any(it => Int(it.quoting) < Int(draft.quoting) and disagree(it.picks, draft.picks)) {
+      sentences.push("Passed over a quoted copy from {name}.")
+    } else if known.is_empty() {
+      sentences.push("Added {name}, with {answers}.")
+      kept[name] = draft.picks
+    } else if disagree(known, draft.picks) {
+      expect tab.has_text(css("dialog"), "has {answers}, begins at line {first_lines[at]}, and")
+      tab.click(if draft.replaces { "Replace" } else { "Keep what’s here" })
+      if draft.replaces {
+        sentences.push("Replaced the answers from {name}.")
+        kept[name] = draft.picks
+      } else {
+        sentences.push("Kept the answers from {name} that were here.")
+      }
+    } else if draft.picks.size > known.size {
+      sentences.push("Updated {name}.")
+      kept[name] = draft.picks
+    } else {
+      sentences.push("There’s nothing new from {name}.")
+    }
+  }
+
+  expect not is_asking(tab)
+  expect heard(tab) == sentences.join(" ") and tab.value(field) == ""
+  stored = json.decode<roster.Roster>(tab.stored(:local, "learners") else "")
+  for learner in stored.learners[1..] {
+    expect sheet.write(learner)
+      == sheet_with(learner.name, learner.id, kept.get(learner.name) else [])
+  }
+}
