@@ -38,15 +38,18 @@ fn line_for(answer: Answer) -> Text {
 
 pub type Problem = no_sheet | no_name(line: Int) | no_number(line: Int) | not_an_answer(line: Int)
 
+// One copy of a learner's answers. Its "Answers from:" line has `quote_depth` marks of ">".
+pub data Sheet { learner: Learner, first_line: Int, quote_depth: Int }
+
 // `doubtful_lines` has the number of each line that was passed over, but looks like an answer.
-pub data Contents { learners: List<Learner>, doubtful_lines: List<Int> }
+pub data Contents { sheets: List<Sheet>, doubtful_lines: List<Int> }
 
 // Reads one sheet, or several, and passes over the mail's own text before and after each.
 pub fn read(text: Str) -> Contents {
   // Each learner gets just the answers between their name and the next, whatever else is there. So
   // none is passed over, or given to someone else.
   claim if succeeds {
-    result.learners.flat_map(lines_of) == text.lines().flat_map(name_or_answer)
+    result.sheets.flat_map(lines_of) == text.lines().flat_map(name_or_answer)
   }
 
   // Any other line that looks like an answer is listed, in order, and no more are.
@@ -54,7 +57,7 @@ pub fn read(text: Str) -> Contents {
     result.doubtful_lines == doubtful_among(text.lines(), text.lines().size)
   }
 
-  var learners = List<Learner>(), name: Text? = none, name_line = 0
+  var sheets = List<Sheet>(), name: Text? = none, name_line = 0, quote_depth = 0
   var doubtful_lines = List<Int>()
 
   // Set once other text has followed a learner's answers. If one more answer then turns up, that
@@ -63,33 +66,42 @@ pub fn read(text: Str) -> Contents {
   lines = text.lines()
   for index, written in lines {
     invariant lines[..index].flat_map(name_or_answer)
-      == learners.flat_map(lines_of) + if name is some(named) { [Line.name(named)] } else { [] }
+      == sheets.flat_map(lines_of)
+        + if name is some(named) { [Line.name(named, quote_depth)] } else { [] }
 
     invariant doubtful_lines == doubtful_among(lines, index)
 
-    spec before = learners
+    spec before = sheets
     line = classify(written)
-    if line is not :name(_) | :answer(_) and looks_like_an_answer(written) {
+    if line is not :name(_, _) | :answer(_) and looks_like_an_answer(written) {
       doubtful_lines.push(index + 1)
     }
 
     if line is :blank { continue }
     if name.take() is some(named) {
       :number(id) = line else fail Problem.no_number(name_line)
-      learners.push(Learner { id, name: named })
-    } else if line is :name(named) {
+      sheets.push(Sheet {
+        learner: Learner { id, name: named },
+        first_line: name_line,
+        quote_depth,
+      })
+    } else if line is :name(named, depth) {
       name = named
+      quote_depth = depth
       name_line = index + 1
       interruption = none
-    } else if edit learners.last() is some(learner) {
+    } else if edit sheets.last() is some(sheet) {
       if line is :answer(answer) {
         if interruption is some(problem) { fail problem }
         spec added = answer
-        learner.answers.push(answer)
-        proof one_more_answer(before, learners, added)
+        sheet.learner.answers.push(answer)
+        proof one_more_answer(before, sheets, added)
       } else if interruption is none {
         problem = Problem.not_an_answer(index + 1)
-        if learner.answers.is_empty() or begins_like_an_answer(unquoted(written)) { fail problem }
+        if sheet.learner.answers.is_empty() or begins_like_an_answer(unquoted(written)) {
+          fail problem
+        }
+
         interruption = problem
       } else if line is :number(_) {
         interruption = Problem.no_name(index + 1)
@@ -100,17 +112,18 @@ pub fn read(text: Str) -> Contents {
   }
 
   if name is not none { fail Problem.no_number(name_line) }
-  if learners.is_empty() { fail Problem.no_sheet }
-  Contents { learners, doubtful_lines }
+  if sheets.is_empty() { fail Problem.no_sheet }
+  Contents { sheets, doubtful_lines }
 }
 
-spec fn lines_of(learner: Learner) -> [Line] {
-  [Line.name(learner.name)] + learner.answers.map(it => Line.answer(it))
+spec fn lines_of(sheet: Sheet) -> [Line] {
+  [Line.name(sheet.learner.name, sheet.quote_depth)]
+    + sheet.learner.answers.map(it => Line.answer(it))
 }
 
 spec fn name_or_answer(written: Str) -> [Line] {
   line = classify(written)
-  if line is :name(_) | :answer(_) { [line] } else { [] }
+  if line is :name(_, _) | :answer(_) { [line] } else { [] }
 }
 
 spec fn doubtful_among(lines: [Str], count: Int) -> [Int] {
@@ -119,12 +132,38 @@ spec fn doubtful_among(lines: [Str], count: Int) -> [Int] {
     .map(at => at + 1)
 }
 
-proof fn one_more_answer(before: [Learner], after: [Learner], answer: Answer) {
+proof fn one_more_answer(before: [Sheet], after: [Sheet], answer: Answer) {
   require before.size > 0 and after.size == before.size
   require after[..after.size - 1] == before[..before.size - 1]
-  require after[after.size - 1].name == before[before.size - 1].name
-  require after[after.size - 1].answers == before[before.size - 1].answers + [answer]
+  require after[after.size - 1].quote_depth == before[before.size - 1].quote_depth
+  require after[after.size - 1].learner.name == before[before.size - 1].learner.name
+  require after[after.size - 1].learner.answers
+    == before[before.size - 1].learner.answers + [answer]
   claim after.flat_map(lines_of) == before.flat_map(lines_of) + [Line.answer(answer)]
+}
+
+pub fn Contents.copies_from(self, id: Int) -> Int { @sheets.count(it => it.learner.id == id) }
+
+// A reply quotes what came before it, so of two copies that disagree, the less quoted is the newer.
+pub fn Contents.has_corrected(self, sheet: Sheet) -> Bool {
+  claim result == any other in @sheets { corrects(other, sheet) }
+
+  answers = sheet.learner.answers
+  @sheets.any(other => {
+    other.learner.id == sheet.learner.id
+      and other.quote_depth < sheet.quote_depth
+      and not other.learner.answers.starts_with(answers)
+      and not answers.starts_with(other.learner.answers)
+  })
+}
+
+// They disagree if they have different answers at some place.
+pub spec fn corrects(newer: Sheet, older: Sheet) -> Bool {
+  newer.learner.id == older.learner.id
+    and newer.quote_depth < older.quote_depth
+    and any at, answer in newer.learner.answers {
+      at < older.learner.answers.size and older.learner.answers[at] != answer
+    }
 }
 
 // The text of a file that isn't UTF-8, as a mail may not be for one "ü" in its signature. It's none
@@ -132,17 +171,19 @@ proof fn one_more_answer(before: [Learner], after: [Learner], answer: Answer) {
 pub fn salvage(bytes: [u8]) -> Text? {
   if not bytes.contains(name_label) { return none }
   text = bytes.utf8_lossy()
-  is_garbled = text.lines().any(line => classify(line) is :name(name) and name.contains(unreadable))
+  is_garbled =
+    text.lines().any(line => classify(line) is :name(name, _) and name.contains(unreadable))
   if is_garbled { none } else { text }
 }
 
-type Line = blank | name(Text) | number(Int) | answer(Answer) | other
+type Line = blank | name(Text, quote_depth: Int) | number(Int) | answer(Answer) | other
 
 fn classify(written: Str) -> Line {
   line = unquoted(written)
   if line.is_empty() { return :blank }
   if line.strip_prefix(name_label) is some(rest) {
-    return :name(if rest.is_blank() { "Learner" } else { unicode.trim(rest) })
+    name = if rest.is_blank() { "Learner" } else { unicode.trim(rest) }
+    return :name(name, split_quoting(written).0.bytes.count(it => it == '>'))
   }
 
   if number_in(line) is some(id) { return :number(id) }
@@ -150,10 +191,11 @@ fn classify(written: Str) -> Line {
 }
 
 // A mail may have quoted any line.
-fn unquoted(line: Str) -> Str {
-  (_, rest) = unicode.split_prefix_where(line, it => it == '>' or it.is_space())
-  unicode.trim(rest)
+fn split_quoting(line: Str) -> (Str, Str) {
+  unicode.split_prefix_where(line, it => it == '>' or it.is_space())
 }
+
+fn unquoted(line: Str) -> Str { unicode.trim(split_quoting(line).1) }
 
 fn number_in(line: Str) -> Int? { unicode.trim(try line.strip_prefix(number_label)).to_int() }
 

@@ -4,7 +4,7 @@ import ./table_text
 
 const sample = "postfix: is null\nprefix: not, not sure\nleft: divided by, größer"
 
-fn learners_in(text: Str) -> List<Learner> { read(text).learners }
+fn learners_in(text: Str) -> List<Learner> { read(text).sheets.map(it => it.learner) }
 
 test "a sheet has a plain line for each answer" {
   answers =

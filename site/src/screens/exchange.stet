@@ -5,10 +5,21 @@ import widgets/dialog
 import ../parts/announcer { announce }
 import ../parts/copying { CopyButton }
 import ../rules/roster { Learner }
-import ../rules/sheet
+import ../rules/sheet { Contents, Sheet }
 import ../saved
 
 const not_stored = "Not saved. This browser couldn’t store these answers, so keep the copy. They only count until the page is closed."
+
+// Part of an outcome. One that `needs_storage` is only true if the answers are then stored.
+data Remark { text: Text, needs_storage: Bool = false }
+
+fn outcome_of(remarks: [Remark]) -> Text {
+  if saved.are_answers_stored or not remarks.any(it => it.needs_storage) {
+    return remarks.map(it => it.text).join(" ")
+  }
+
+  (["{not_stored}"] + remarks.filter(it => not it.needs_storage).map(it => it.text)).join(" ")
+}
 
 pub view SendAnswers() {
   live text = sheet.write(saved.learner)
@@ -49,11 +60,14 @@ pub view CollectAnswers() {
       return tell("Nothing was added. {problem.message()}")
     }
 
-    taken_in = await collect(contents, source: "The pasted copy", is_retry)
-    message = if saved.are_answers_stored { taken_in } else { "{not_stored}" }
-    if contents.warning() is some(warning) { return tell("{message} {warning}") }
-    if saved.are_answers_stored { @pasted = "" }
-    tell(message)
+    var remarks = await collect(contents, source: "The pasted copy", is_retry)
+    if contents.warning() is some(warning) {
+      remarks.push(Remark { text: warning })
+    } else if saved.are_answers_stored {
+      @pasted = ""
+    }
+
+    tell(outcome_of(remarks))
   }
 
   // It's a task, since a dialog that the file button's own event leads to is declined from the
@@ -69,26 +83,20 @@ pub view CollectAnswers() {
 
   fn collect_files(files: List<File>) {
     is_retry = not saved.are_answers_stored
-    var messages = List<Text>(), problems = List<Text>(), warnings = List<Text>()
+    var remarks = List<Remark>(), warnings = List<Remark>()
     for file in files {
       text = await text_in(file)
       name = Files.name(file)
       contents = sheet.read(text) catch problem {
-        complaint = "{name}: {problem.message()}"
-        problems.push(complaint)
-        messages.push(complaint)
+        remarks.push(Remark { text: "{name}: {problem.message()}" })
         continue
       }
 
-      messages.push(await collect(contents, source: "The copy in {name}", is_retry))
-      if contents.warning() is some(warning) { warnings.push("{name}: {warning}") }
+      remarks += await collect(contents, source: "The copy in {name}", is_retry)
+      if contents.warning() is some(warning) { warnings.push(Remark { text: "{name}: {warning}" }) }
     }
 
-    if problems.size < files.size and not saved.are_answers_stored {
-      messages = [not_stored] + problems
-    }
-
-    tell((messages + warnings).join(" "))
+    tell(outcome_of(remarks + warnings))
   }
 
   <section aria-labelledby="collect-heading">
@@ -123,19 +131,40 @@ fn text_in(file: File) -> Text {
   sheet.salvage(bytes) else ""
 }
 
-// Returns a sentence for each learner in the text, which is only true if the answers are then
-// stored. In a retry after a save that failed, the page may have them already.
-fn collect(contents: sheet.Contents, source: Str, is_retry: Bool) -> Text {
-  var sentences = List<Text>()
-  for sent in contents.learners { sentences.push(await take_in(sent, source, is_retry)) }
-  sentences.join(" ")
+// Returns a remark for each copy in the text. In a retry after a save that failed, the page may
+// have their answers already.
+fn collect(contents: Contents, source: Str, is_retry: Bool) -> List<Remark> {
+  var sentences = List<Text?>()
+  for found in contents.sheets {
+    if contents.has_corrected(found) {
+      sentences.push(none)
+    } else {
+      sentences.push(await take_in(found, contents, source, is_retry))
+    }
+  }
+
+  // A copy that's passed over is named last, since a later one may have listed its learner.
+  List.filled_by(sentences.size, at => match sentences[at] {
+    some(text) => Remark { text, needs_storage: true }
+    none => Remark {
+      text: "Passed over a quoted copy from {listed_name(contents.sheets[at].learner)}.",
+    }
+  })
 }
 
-fn take_in(sent: Learner, source: Str, is_retry: Bool) -> Text {
-  outcome = saved.merge_learner(sent)
+// They may be listed under another name than their sheet's, which may be someone else's. They're
+// not listed at all if another tab has deleted them while a dialog was open.
+fn listed_name(sent: Learner) -> Text {
+  saved.learners.first_where(it => it.id == sent.id)?.name else sent.name
+}
 
-  // They may be listed under another name than their sheet's, which may be someone else's.
-  name = saved.learners.first_where(it => it.id == sent.id)?.name else panic("merging lists them")
+fn take_in(found: Sheet, contents: Contents, source: Str, is_retry: Bool) -> Text {
+  // A copy gets no chance to replace one that has corrected it.
+  proved require not any other in contents.sheets { sheet.corrects(other, found) }
+
+  sent = found.learner
+  outcome = saved.merge_learner(sent)
+  name = listed_name(sent)
   answers = sent.answers.size.with_noun("answer", "answers")
   match outcome {
     :added => "Added {name}, with {answers}."
@@ -143,9 +172,11 @@ fn take_in(sent: Learner, source: Str, is_retry: Bool) -> Text {
     :unchanged if is_retry => "Saved the answers from {name}."
     :unchanged => "There’s nothing new from {name}."
     :conflicting => {
+      is_one_of_several = contents.copies_from(sent.id) > 1
+      place = if is_one_of_several { " begins at line {found.first_line}," } else { "" }
       is_wanted = await dialog.confirm(
         "Replace the answers from {name}?",
-        detail: "{source} has {answers}, and disagrees with the one that’s here. That happens if an answer was undone in between. Only one can be kept, so choose the one that was sent last.",
+        detail: "{source} has {answers},{place} and disagrees with the one that’s here. That happens if an answer was undone in between. Only one can be kept, so choose the one that was sent last.",
         accept: "Replace",
         decline: "Keep what’s here",
         is_destructive: true,

@@ -613,3 +613,21 @@ test "a thread's copies are taken in turn, but for those that a less quoted one 
       == sheet_with(learner.name, learner.id, kept.get(learner.name) else [])
   }
 }
+
+test "a quoted copy is put down to its learner's listed name, even if nothing can be saved" {
+  (is_file, is_full) = (each(false, true), each(false, true))
+  tab = open_tab("/?screen=learners")
+  tab.set_storage_full(is_full)
+  deliver(tab, "{quoted(adas_copy)}{correction}".replace("Ada", "Learner 1"), is_file)
+  remark = "Passed over a quoted copy from Learner 1 (2)."
+  expect heard(tab).starts_with(if is_full { not_saved } else { remark })
+  expect heard(tab).contains(remark) and not heard(tab).contains(not_added)
+}
+
+test "a quoted copy in another file is still asked about, with no line" {
+  tab = open_tab("/?screen=learners")
+  tab.add_file("new.txt", "text/plain", correction.bytes)
+  tab.add_file("old.txt", "text/plain", quoted(adas_copy).bytes)
+  tab.drop_files(css(".drop-zone"), ["new.txt", "old.txt"])
+  expect tab.has_text(css("dialog"), "The copy in old.txt has 2 answers, and disagrees")
+}
