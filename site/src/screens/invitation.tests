@@ -202,3 +202,25 @@ test "a link gives its round's number of questions, and says that more are optio
   expect offer_of("right: times\nright: plus\nround: levels") == "It takes 4 {terms}"
   expect offer_of(Preset.sprout.text) == "It takes 35 {terms}"
 }
+
+// What a screen reader says of the control that has the focus, after its name.
+fn description(tab: BrowserTab) -> Text {
+  ids = tab.attribute(css(":focus"), "aria-describedby") else ""
+  ids.words().list().map(id => text_of(tab, "#{id}")).join(" ")
+}
+
+test "the Tab key doesn't skip the warning that a link replaces a table, or starts afresh" {
+  link = link_to("language: Tiny\nleft: plus")
+  (tab, newcomer) =
+    (open_with("language: Mine\nleft: times\nleft: plus"), open_tab(link, browser: "new"))
+  tab.press("1")
+  tab.visit(link)
+  for it in [tab, newcomer] {
+    it.press("tab")
+    expect it.is_focused("Start the questions")
+  }
+
+  expect description(tab).contains("This is a different language from Mine")
+  expect description(tab).contains("This replaces the table for Mine")
+  expect description(newcomer) == ""
+}
