@@ -1,3 +1,4 @@
+import json
 import test_tabs { BrowserTab, css, open_tab, wait }
 import ../helpers { answer_survey, asked, open_with, text_of }
 
@@ -223,4 +224,17 @@ test "the Tab key doesn't skip the warning that a link replaces a table, or star
   expect description(tab).contains("This is a different language from Mine")
   expect description(tab).contains("This replaces the table for Mine")
   expect description(newcomer) == ""
+}
+
+test "whatever an offer says beyond its length is heard at its button, even as that changes" {
+  sources: List<Text> = [Preset.sprout.text, source_of(:c, false), source_of(:sharp, false)]
+  tab = open_with(sources[each(0..sources.size)])
+  if each(false, true) { tab.press("1") }
+  tab.visit("/#table={table_link.pack(source_of(:c, each(false, true)))}")
+  tab.press("tab")
+  for from_another_tab in sources {
+    expect tab.is_focused("Start the questions")
+    expect description(tab) == tab.texts(css(".card p:not(#offer)")).join(" ")
+    tab.store(:local, "table", json.quote(from_another_tab))
+  }
 }
