@@ -63,6 +63,14 @@ view Offer(plan: Plan, text: Str) {
   live would_start_afresh =
     not plan.table.is_same_language(saved.table) and not saved.learner.answers.is_empty()
 
+  // The Tab key skips the notices, so a screen reader has to say them at the button.
+  live notice_ids: Literal? = match (@would_start_afresh, @would_replace_work) {
+    (true, true) => "afresh replacing"
+    (true, false) => "afresh"
+    (false, true) => "replacing"
+    (false, false) => none
+  }
+
   fn accept() {
     saved.accept_table(text) catch _ { panic("only a table that can be read is offered") }
     router.replace("?screen=questions")
@@ -76,12 +84,14 @@ view Offer(plan: Plan, text: Str) {
       </p>
     }
     if @would_replace_work {
-      <p class="alert warning">
+      <p id="replacing" class="alert warning">
         "This replaces the table for {saved.table.language} that’s saved in this browser. Answers are kept."
       </p>
     }
     <div class="row">
-      <button class="primary" on.click={accept()}>"Start the questions"</button>
+      <button class="primary" aria-describedby={@notice_ids} on.click={accept()}>
+        "Start the questions"
+      </button>
       if @would_replace_work { <a class="button" href="?screen=table">"Keep my table"</a> }
     </div>
   </div>
