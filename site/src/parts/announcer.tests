@@ -1,5 +1,5 @@
 import test_tabs { css, open_tab }
-import ../helpers { heard }
+import ../helpers { asked, heard, open_with }
 
 data FakeVoice {}
 
@@ -41,4 +41,34 @@ test "the same words are announced again" with test_tabs {
   expect tab.count(hovered) == 1
   tab.press("r")
   expect heard(tab) == words and tab.count(hovered) == 0
+}
+
+const changed = "Another tab has changed this question."
+
+test "a question that another tab changed is announced on coming back, and only once"
+    with test_tabs, Voice = FakeVoice {} {
+  tab = open_tab("/")
+  tab.click("Read aloud")
+  tab.press("1")
+  second_question = heard(tab)
+  tab.hide()
+  open_tab("/").press("1")
+  expect heard(tab) == second_question and Voice.say.calls.size == 2
+  tab.show()
+  expect heard(tab).starts_with("{changed} Question 3 of 35. {asked(tab)}. Which is first?")
+  tab.hide()
+  tab.show()
+  expect Voice.say.calls.size == 3
+}
+
+test "a question at Drill that another tab changed is announced" with test_tabs {
+  tab = open_with("prefix: not, negative\npostfix: squared")
+  for key in ["3", "3"] { tab.press(key) }
+  tab.click("Drill")
+  first = asked(tab)
+  tab.hide()
+  open_tab("/?screen=drill").press("1")
+  tab.show()
+  expect asked(tab) != first
+  expect heard(tab).starts_with("{changed} 2 pairs to go. {asked(tab)}. Which is first?")
 }
