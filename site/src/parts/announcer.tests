@@ -1,5 +1,6 @@
-import test_tabs { css, open_tab }
-import ../helpers { asked, heard, open_with }
+import test_tabs { BrowserTab, css, open_tab }
+import ../helpers { add_learner, asked, heard, open_with, text_of }
+import ../rules/table_link
 
 data FakeVoice {}
 
@@ -71,4 +72,85 @@ test "a question at Drill that another tab changed is announced" with test_tabs 
   tab.show()
   expect asked(tab) != first
   expect heard(tab).starts_with("{changed} 2 pairs to go. {asked(tab)}. Which is first?")
+}
+
+// How R's words begin, going by the screen.
+fn opening_of(tab: BrowserTab) -> Text {
+  if tab.is_visible("Next") { return text_of(tab, ".verdict strong") }
+  if asked(tab).is_empty() {
+    "{text_of(tab, "h2")}."
+  } else {
+    "{text_of(tab, "h2")}. {asked(tab)}."
+  }
+}
+
+type Elsewhere = answer | undo | drill | switch_learner | revise_table | rename
+type Event = answer_here | undo_here | leave_or_return | elsewhere(Elsewhere)
+type Events = List<Event> where it.size <= 6
+
+const three_questions = "prefix: a, b, c\npostfix: end"
+
+fn act_in(other: BrowserTab, act: Elsewhere, step: Int) {
+  match act {
+    :answer | :undo | :drill => {
+      other.click(if act == :drill { "Drill" } else { "Questions" })
+      other.press_in(css("h1"), if act == :undo { "u" } else { "1" })
+      other.click("Learners")
+    }
+    :switch_learner => other.click(css(".roster button", text: "Switch"))
+    :revise_table => {
+      revisions: List<Text> = ["{three_questions}\nask: b, end", "postfix: end\nprefix: a, c"]
+      other.visit("/#table={table_link.pack(revisions[step % 2])}")
+      for target in ["Start the questions", "Learners"] { other.click(target) }
+    }
+    :rename => {
+      other.type(css("#rename"), "Name {step}")
+      other.press("enter")
+    }
+  }
+}
+
+test "a tab announces each change to its question once, when it's showing, and nothing else" (
+  is_drill: Bool,
+  events: Events,
+) with test_tabs, Voice = FakeVoice {} {
+  set_time_limit(120s)
+  other = open_with(three_questions)
+  other.press("3")
+  add_learner(other, "Ada")
+  for key in ["3", "3"] { other.press(key) }
+  other.click("Learners")
+  tab = open_tab(if is_drill { "/?screen=drill" } else { "/" })
+  tab.click("Read aloud")
+  var known = opening_of(tab), is_hidden = false
+  for step, event in events {
+    said_before = Voice.say.calls.size
+    match event {
+      :answer_here | :undo_here => {
+        if is_hidden { continue }
+        if tab.is_visible("Next") {
+          tab.press_in("Next", "enter")
+        } else {
+          tab.press_in(css("h1"), if event == :undo_here { "u" } else { "1" })
+        }
+
+        expect not Voice.say.calls[said_before..].any(call => call.args.text.contains(changed))
+        expect opening_of(tab) == known or heard(tab).contains(opening_of(tab))
+        known = opening_of(tab)
+        continue
+      }
+      :leave_or_return => {
+        if is_hidden { tab.show() } else { tab.hide() }
+        is_hidden = not is_hidden
+      }
+      :elsewhere(act) => act_in(other, act, step)
+    }
+
+    is_news = not is_hidden and opening_of(tab) != known
+    expect Voice.say.calls.size == said_before + if is_news { 1 } else { 0 }
+    if is_news {
+      known = opening_of(tab)
+      expect heard(tab).starts_with("{changed} {known}")
+    }
+  }
 }
