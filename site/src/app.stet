@@ -6,7 +6,6 @@ import ./parts/announcer { Announcer }
 import ./parts/navigation { Masthead }
 import ./parts/voice { BrowserVoice, Voice }
 import ./rules/roster
-import ./saved
 import ./screens/drill_screen { DrillScreen }
 import ./screens/invitation { InvitationScreen }
 import ./screens/learners_screen { LearnersScreen }
@@ -39,7 +38,7 @@ view ChosenScreen() {
   match navigation.place {
     :questions => <SurveyScreen/>
     :ranking => <RankingScreen/>
-    :drill => <DrillScreen key={saved.learner.id}/>
+    :drill => <DrillScreen/>
     :table => <TableScreen/>
     :surprises => <ReportScreen/>
     :learners => <LearnersScreen/>

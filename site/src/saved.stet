@@ -1,5 +1,6 @@
 // What the page keeps in the browser: the table, and everyone's answers.
 import storage
+import tab
 import ./rules/answer { Answer }
 import ./rules/presets { Preset }
 import ./rules/question { Question, Side }
@@ -23,6 +24,14 @@ pub live learner = @roster_slot.value.current()
 // includes it.
 pub live is_table_stored = not @table_slot.has_failed
 pub live are_answers_stored = not @roster_slot.has_failed
+
+// A hidden tab may be frozen, and then misses what the others save.
+task catch_up {
+  run while tab.visible
+
+  @table_slot.read_again()
+  @roster_slot.read_again()
+}
 
 fn plan_or_default(text: Str) -> Plan {
   table_text.reopen(text) catch _ {

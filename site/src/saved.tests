@@ -223,3 +223,15 @@ test "whatever two tabs do, each learner gets the round, and then its stop" (mov
       }
   }
 }
+
+test "what the browser had no room for is still there on coming back to the tab" {
+  tab = open_with("left: plus")
+  tab.press("1")
+  tab.set_storage_full(true)
+  tab.visit("/#table={table_link.pack(four_questions)}")
+  tab.click("Start the questions")
+  tab.press("1")
+  tab.hide()
+  tab.show()
+  expect text_of(tab, "h2") == "That’s the short round" and heard(tab) == "That’s the short round."
+}

@@ -1,6 +1,7 @@
 // Tells a screen reader what has just changed, without moving its focus, and says it aloud if
 // asked.
 import router
+import tab
 import ./voice { Voice }
 
 var message = ""
@@ -23,6 +24,21 @@ pub view Announcer() {
   }
 
   <div id="announcer" class="sr-only" role="status"><p key={@message_count}>{@message}</p></div>
+}
+
+// `spoken` is what R would say, and `known` is what it was when the learner was last here. This tab
+// announces its own changes as it makes them, so any other is from another tab.
+pub view OutsideChanges(spoken: Str, edit known: Text) {
+  task announce_changes {
+    run while tab.visible
+    restart on spoken
+
+    if spoken != @known and not @message.ends_with(spoken) {
+      announce("Another tab has changed this question. {spoken}")
+    }
+
+    @known = spoken
+  }
 }
 
 // `opening` is what to say when it's turned on.

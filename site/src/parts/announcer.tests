@@ -154,3 +154,14 @@ test "a tab announces each change to its question once, when it's showing, and n
     }
   }
 }
+
+test "a tab that missed a change while it was frozen announces it on coming back" with test_tabs {
+  (tab, other) = (open_tab("/"), open_tab("/", browser: "elsewhere"))
+  other.press("1")
+  tab.hide()
+  tab.store(:local, "learners", other.stored(:local, "learners"), is_heard: false)
+  tab.show()
+  on_return = heard(tab)
+  tab.press("r")
+  expect on_return == "{changed} {heard(tab)}" and heard(tab).starts_with("Question 2 of 35.")
+}

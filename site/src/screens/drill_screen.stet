@@ -1,6 +1,6 @@
 // The drill. Feedback on an answer stays until the learner moves on.
 import icons { Icon }
-import ../parts/announcer { ReadAloudSwitch, announce }
+import ../parts/announcer { OutsideChanges, ReadAloudSwitch, announce }
 import ../parts/asking { Choices, ReplyField, out_of_date, prompt, reply_for_key }
 import ../parts/figure { Figure }
 import ../parts/screen { Screen }
@@ -36,13 +36,21 @@ live spoken = if @question is some(question) {
   "{@heading}."
 }
 
+// Feedback goes when another tab switches learner, but what was last asked has to outlast that.
 pub view DrillScreen() {
+  var known = @spoken
+
+  <Drill key={saved.learner.id} known={edit @known}/>
+}
+
+view Drill(edit known: Text) {
   var feedback: Feedback? = none
+  live repeated = @feedback?.spoken() else @spoken
 
   fn handle(reply: Reply, was_typed: Bool = false) {
     match reply {
       :choose(side) => choose(side, was_typed)
-      :repeat => announce(@feedback?.spoken() else @spoken)
+      :repeat => announce(@repeated)
       :undo => announce("Answers in the drill can’t be taken back.")
     }
   }
@@ -63,6 +71,7 @@ pub view DrillScreen() {
     Window.focus(if given.was_typed and @question is not none { "reply" } else { "drill-heading" })
   }
 
+  <OutsideChanges spoken={@repeated} known={edit @known}/>
   <Screen
     title="Drill the pairs that differ"
     lead="These are the pairs that you had differently from the table, or weren’t sure of. A question that you missed is settled once you get it right twice in a row."
@@ -72,7 +81,7 @@ pub view DrillScreen() {
     <section class="card question" aria-labelledby="drill-heading">
       <header>
         <h2 id="drill-heading" tabindex="-1">{@heading}</h2>
-        <ReadAloudSwitch opening={@feedback?.spoken() else @spoken}/>
+        <ReadAloudSwitch opening={@repeated}/>
       </header>
       if @feedback is some(given) {
         <Figure question={given.question} marked={given.question.correct()}/>

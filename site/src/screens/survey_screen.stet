@@ -1,5 +1,5 @@
 // The first screen, which asks what the learner expects.
-import ../parts/announcer { ReadAloudSwitch, announce }
+import ../parts/announcer { OutsideChanges, ReadAloudSwitch, announce }
 import ../parts/asking { Choices, ReplyField, out_of_date, prompt, reply_for_key }
 import ../parts/figure { Figure }
 import ../parts/screen { Screen }
@@ -65,6 +65,9 @@ fn undo() {
 }
 
 pub view SurveyScreen() {
+  var known = @spoken
+
+  <OutsideChanges spoken={@spoken} known={edit @known}/>
   <Screen
     title="Which part is worked out first?"
     lead="These are the operators of {saved.table.language}. Say what you’d expect, and the page will piece together the order you believe in. Nothing is timed or marked."
