@@ -1,6 +1,7 @@
 import json
 import test_tabs { BrowserTab, css, open_tab }
 import ../helpers { add_learner, answer_survey, asked, heard, open_with, text_of, three_levels }
+import ../rules/presets { Preset }
 
 with test_tabs
 
@@ -218,5 +219,17 @@ test "a round changes nothing at Ranking, at Drill or in the rest of Surprises" 
     with_round = text_of(tab, "main > :not(#round)")
     tab.store(:local, "table", json.quote(three_levels.replace("round: levels", "")))
     expect text_of(tab, "main > *") == with_round
+  }
+}
+
+test "Rows per page stays, with the focus, when every pair fits on one page" {
+  set_time_limit(120s)
+  tab = open_with(Preset.c.text)
+  for _ in 0..72 { tab.press("1") }
+  tab.click("Surprises")
+  for (size, shown) in [("50", 44), ("25", 25)] {
+    tab.type("Rows per page", size)
+    expect tab.count(css("tbody tr")) == shown
+    expect tab.is_visible("Rows per page") and tab.is_focused("Rows per page")
   }
 }
