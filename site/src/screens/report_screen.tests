@@ -233,3 +233,31 @@ test "Rows per page stays, with the focus, when every pair fits on one page" {
     expect tab.is_visible("Rows per page") and tab.is_focused("Rows per page")
   }
 }
+
+// It has two pairs for each prefix operator, and they're all in the round.
+fn table_with(prefixes: [Text]) -> Text {
+  names = prefixes.join(", ")
+  "prefix: {names}\npostfix: one, two\nask: {names}, one, two"
+}
+
+test "a long list's size control keeps the focus at every size, even once the list is short" {
+  set_time_limit(120s)
+  list = each("#round", "[aria-labelledby=pairs-heading]")
+  prefixes = List.filled_by(each(13, 25, 51), n => "op{n}")
+  answers = prefixes.map(name => "{name} y one: not sure\n{name} y two: not sure\n").join("")
+  tab = open_with(table_with(prefixes))
+  tab.click("Learners")
+  tab.type(css("#sheets"), "Answers from: Ada\nLearner number: 7\n{answers}")
+  for target in ["Add these answers", "Surprises"] { tab.click(target) }
+  control = css("{list} > :not(.card) select")
+  sizes = tab.texts(css("{list} > :not(.card) option"))
+  expect sizes.size > 1
+  for kept in [prefixes.size, 10] {
+    tab.store(:local, "table", json.quote(table_with(prefixes[..kept])))
+    for size in sizes + sizes.reversed() {
+      tab.type(control, size)
+      expect tab.count(control) == 1 and tab.is_focused(control) and tab.value(control) == size
+      expect some(tab.count(css("{list} tbody tr"))) == size.to_int().map(it => min(it, 2 * kept))
+    }
+  }
+}
