@@ -120,6 +120,14 @@ view PairTable(findings: [Finding], label: Str) {
   // It's in pages, since a screen reader can't reach the rows that a long list leaves undrawn.
   live table = data_table.table(@rows, row => row.rule, @columns)
 
+  // The footer then stays, since its own "Rows per page" can leave just one page.
+  var has_had_pages = false
+  task notice_pages {
+    run while @table.page_count > 1
+
+    @has_had_pages = true
+  }
+
   <div class="card"><data_table.Table table={@table} label={label}/></div>
-  if @table.page_count > 1 { <data_table.Footer table={@table}/> }
+  if @has_had_pages { <data_table.Footer table={@table}/> }
 }
