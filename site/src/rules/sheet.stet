@@ -167,7 +167,7 @@ pub spec fn corrects(newer: Sheet, older: Sheet) -> Bool {
 }
 
 // The text of a file that isn't UTF-8, as a mail may not be for one "ü" in its signature. It's none
-// if a learner's name would be garbled. An answer that's garbled is damaged, so `read` refuses it.
+// if a learner's name would be garbled. An answer that's garbled is damaged, and is left to `read`.
 pub fn salvage(bytes: [u8]) -> Text? {
   if not bytes.contains(name_label) { return none }
   text = bytes.utf8_lossy()

@@ -143,7 +143,7 @@ fn collect(contents: Contents, source: Str, is_retry: Bool) -> List<Remark> {
     }
   }
 
-  // A copy that's passed over is named last, since a later one may have listed its learner.
+  // A passed-over copy's learner is only looked up now, since a later copy may have listed them.
   List.filled_by(sentences.size, at => match sentences[at] {
     some(text) => Remark { text, needs_storage: true }
     none => Remark {
