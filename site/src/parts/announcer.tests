@@ -165,3 +165,14 @@ test "a tab that missed a change while it was frozen announces it on coming back
   tab.press("r")
   expect on_return == "{changed} {heard(tab)}" and heard(tab).starts_with("Question 2 of 35.")
 }
+
+test "another tab's switch of learner is announced, even during the drill's feedback"
+    with test_tabs {
+  (screen, opening) = each(("Questions", "Question 1 of 3."), ("Drill", "Nothing left to drill."))
+  tab = open_with(three_questions)
+  tab.press("3")
+  tab.click(screen)
+  tab.press("3")
+  add_learner(open_tab("/"), "Ada")
+  expect heard(tab).starts_with("{changed} {opening}")
+}
