@@ -121,3 +121,17 @@ test "feedback doesn't stay for another learner, when another tab switches to th
   add_learner(open_tab("/"), "Ada")
   expect tab.count(css(".verdict")) == 0 and text_of(tab, "h2") == "Nothing left to drill"
 }
+
+test "U takes nothing back in the drill, and R then repeats the verdict" {
+  cannot_undo = "Answers in the drill can’t be taken back."
+  tab = open_with("prefix: not\npostfix: squared")
+  tab.press("2")
+  tab.click("Drill")
+  tab.press("u")
+  expect heard(tab) == cannot_undo
+  for key in ["2", "u"] { tab.press(key) }
+  expect heard(tab) == cannot_undo
+  tab.press("r")
+  expect heard(tab)
+    == "No: not y is first. In the table, “not” goes before “squared”. So it groups as (not y) squared."
+}

@@ -631,3 +631,51 @@ test "a quoted copy in another file is still asked about, with no line" {
   tab.drop_files(css(".drop-zone"), ["new.txt", "old.txt"])
   expect tab.has_text(css("dialog"), "The copy in old.txt has 2 answers, and disagrees")
 }
+
+test "each dropped file has its remark in turn, and then each has its warning" {
+  tab = open_tab("/?screen=learners")
+  from_ben = "Subject: x plus y\nAnswers from: Ben\nLearner number: 8\nx plus y times z: y times z"
+  tab.add_file("a.txt", "text/plain", "{adas_copy}x times y".bytes)
+  tab.add_file("b.txt", "text/plain", "Hello".bytes)
+  tab.add_file("c.txt", "text/plain", from_ben.bytes)
+  tab.drop_files(css(".drop-zone"), ["a.txt", "b.txt", "c.txt"])
+  expect heard(tab)
+    == [
+      "Added Ada, with 2 answers.",
+      "b.txt: There are no answers in that. They begin with a line such as “Answers from: Ada”.",
+      "Added Ben, with 1 answer.",
+      "a.txt: Line 5 looks like an answer, but wasn’t added.",
+      "c.txt: Line 1 looks like an answer, but wasn’t added.",
+    ].join(" ")
+}
+
+test "a replacement that isn't stored still says what was passed over" {
+  tab = open_tab("/?screen=learners")
+  add_pasted(tab, adas_copy)
+  tab.set_storage_full(true)
+  text = "{quoted(adas_copy)}{correction}x times y"
+  add_pasted(tab, text)
+  expect tab.has_text(css("dialog"), "The pasted copy has 2 answers, begins at line 5, and")
+  tab.click("Replace")
+  expect heard(tab)
+    == "{not_saved} They only count until the page is closed. {passed_over} Line 9 {not_added}"
+  expect tab.value(field) == text
+}
+
+test "a copy needs its first line and a number, but not a name" {
+  (text, outcome) = each(
+    (
+      "Learner number: 7\n{adas_copy}",
+      "Nothing was added. Line 1 has to come after a line that begins with “Answers from:”.",
+    ),
+    (
+      "Answers from: Ada\nThanks",
+      "Nothing was added. Line 1 has to be followed by the learner’s number.",
+    ),
+    (adas_copy.replace(" Ada", ""), "Added Learner, with 2 answers."),
+  )
+
+  tab = open_tab("/?screen=learners")
+  add_pasted(tab, text)
+  expect heard(tab) == outcome
+}

@@ -18,6 +18,20 @@ test "each learner has their own place in the survey" {
   expect text_of(tab, "h2") == "Question 2 of 35"
 }
 
+test "an unknown screen shows Questions, and a learner who's added can download their answers" {
+  tab = open_tab("/?screen=nonsense")
+  expect text_of(tab, "[aria-current=page]") == "Questions"
+  expect text_of(tab, "h2") == "Question 1 of 35"
+  tab.click("Learners")
+  tab.type("Name of another learner", "Ada")
+  tab.click("Add learner")
+  expect heard(tab) == "Added Ada, who is answering now."
+  tab.click("Questions")
+  tab.press("1")
+  for target in ["Learners", "Download my answers"] { tab.click(target) }
+  expect tab.downloads().map(file => file.name) == ["operator-answers.txt"]
+}
+
 test "no two learners have the same name, and none has a blank one" {
   tab = open_tab("/")
   add_learner(tab, "Ada")

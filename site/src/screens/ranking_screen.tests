@@ -112,3 +112,16 @@ test "a belief about a run of one operator is told, though it places nothing" {
   expect tab.texts(css("#differences li p"))
     == ["You: a run of “plus” goes right to left.", "Table: a run of “plus” goes left to right."]
 }
+
+test "a pair that a learner wasn't sure of is drilled, but is neither a difference nor a surprise" {
+  tab = open_with("prefix: not, negative\npostfix: squared")
+  answer_survey(tab, ["(not y) squared"])
+  tab.click("Ranking")
+  expect tab.texts(css("#differences > p:not(.row), #differences .row > *")) == [
+    "Each of these beliefs agrees with the table.",
+    "Drill 1 pair",
+    "That includes any pair with an answer that you missed or weren’t sure of.",
+  ]
+  tab.click("Surprises")
+  expect tab.is_visible("So far, nobody has expected anything but what the table does.")
+}

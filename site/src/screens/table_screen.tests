@@ -125,6 +125,24 @@ test "a preset asks before it takes the place of a designer's saved table" {
   expect tab.value(field) == "language: Mine\nleft: plus"
 }
 
+test "a preset says what it would replace, and only fills the field" {
+  mine = "language: Mine\nleft: plus"
+  tab = open_tab("/?screen=table")
+  save(tab, mine)
+  tab.click("C")
+  expect tab.is_visible("Replace your table?")
+  expect tab.is_visible("Only one table is kept, so yours will be gone once you save this one.")
+  tab.click("Cancel")
+  tab.type(field, "left: minus")
+  tab.click("C")
+  expect tab.is_visible("Replace what you’ve typed?")
+  tab.click("Replace")
+  expect heard(tab) == "The field now has C. Save the table to use it."
+  expect tab.value(field) == Preset.c.text and tab.is_visible("In use: Mine")
+  tab.click("Discard changes")
+  expect heard(tab) == "The field has the saved table again." and tab.value(field) == mine
+}
+
 test "no single button puts a designer's own table out of the field without asking" {
   (saved_text, typed) = (each(Preset.c.text, "left: saved"), each("", "left: typed"))
   tab = open_with(saved_text)

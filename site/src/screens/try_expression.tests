@@ -29,3 +29,17 @@ test "an expression with nothing to group gets a sentence" {
   tab.click("Group it")
   expect text_of(tab, "#grouping") == "That’s a single value, with nothing to work out."
 }
+
+test "an expression that can't be read is told why" {
+  tab = open_tab("/?screen=table")
+  for (typed, message) in [
+    ("(a plus b) times c", "Leave out the brackets, and the table will put them in."),
+    ("a *- b", "No operator has the symbol *-. Put spaces between symbols."),
+    ("times b", "A value has to come before “times”."),
+    ("a b", "An operator that joins two values has to come before “b”."),
+  ] {
+    tab.type(css("#try"), typed)
+    tab.click("Group it")
+    expect heard(tab) == message and text_of(tab, "#grouping") == message
+  }
+}
