@@ -129,7 +129,7 @@ test "no screen changes by itself, nor does what's half typed in it" {
   tab = open_in_use()
   for screen in screens {
     tab.click(screen)
-    for id in ["reply", "table-text", "try", "rename", "newcomer", "sheets"] {
+    for id in ["reply", "table-text", "try", "rename", "newcomer", "mails"] {
       if tab.count(css("#{id}")) == 1 { tab.type(css("#{id}"), "1") }
     }
 

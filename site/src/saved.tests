@@ -11,7 +11,7 @@ type Look = at_ranking | at_drill
 type Step = answer(Key) | drill(Key) | look(Look) | undo | switch_to(Person) | reload
 type Steps = List<(Bool, Step)> where it.size <= 12
 
-// A line of a learner's sheet, and whether Ranking or Drill has been shown for them since.
+// A line of a learner's copy, and whether Ranking or Drill has been shown for them since.
 data Given { line: Text, is_final: Bool = false }
 
 fn shows_ranking_or_drill(tab: BrowserTab) -> Bool {
@@ -23,7 +23,7 @@ fn switch_to(tab: BrowserTab, name: Str) {
   if tab.is_visible("Switch to {name}") { tab.click("Switch to {name}") }
 }
 
-fn sheet_lines(tab: BrowserTab, name: Str) -> List<Text> {
+fn answer_lines(tab: BrowserTab, name: Str) -> List<Text> {
   switch_to(tab, name)
   if not tab.is_visible("Copy my answers") { return [] }
   tab.click("Copy my answers")
@@ -72,9 +72,9 @@ test "whatever two tabs do, each learner has just the answers that they gave" (s
     }
   }
 
-  expect sheet_lines(second, "Learner 1") == []
+  expect answer_lines(second, "Learner 1") == []
   for who in Person.all {
-    expect sheet_lines(first, who.name) == model[Int(who)].map(it => it.line)
+    expect answer_lines(first, who.name) == model[Int(who)].map(it => it.line)
   }
 }
 
@@ -91,7 +91,7 @@ test "a tab that's behind answers for the learner that it shows, and loses nobod
   behind.store(:local, "learners", before)
   behind.store(:local, "learners", after, is_heard: false)
   from_ada = give(behind, :one) else panic("Ada has a question")
-  expect sheet_lines(behind, "Ada") == [from_ada] and sheet_lines(behind, "Ben") == [from_ben]
+  expect answer_lines(behind, "Ada") == [from_ada] and answer_lines(behind, "Ben") == [from_ben]
 }
 
 // A tab that last heard from `other` before `change`, and shows `screen`.
@@ -136,7 +136,7 @@ test "answers that were saved before any could be final still open, and can be u
     `"left":{"name":"not","position":"prefix"},"right":{"name":"squared","position":"postfix"}`
   ada = `{"id":7,"name":"Ada","answers":[{` + operators + `,"chosen":"right"}]}`
   tab.store(:local, "learners", `{"learners":[` + ada + `],"current_index":0}`)
-  expect sheet_lines(tab, "Ada") == ["not y squared: y squared"]
+  expect answer_lines(tab, "Ada") == ["not y squared: y squared"]
   tab.click("Questions")
   tab.press("u")
   expect heard(tab).starts_with("Taken back.")

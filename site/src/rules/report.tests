@@ -2,9 +2,9 @@ import ./helpers { answers_of, table_of }
 
 const sample = "prefix: negative\nleft: times\nleft: plus\nleft: or"
 
-fn findings_from(sheets: [List<Text>]) -> List<Finding> {
+fn findings_from(copies: [List<Text>]) -> List<Finding> {
   table = table_of(sample)
-  findings(table, sheets.map(lines => Learner {
+  findings(table, copies.map(lines => Learner {
     id: 0,
     name: "",
     answers: answers_of(table, lines),

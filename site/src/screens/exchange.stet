@@ -5,7 +5,7 @@ import widgets/dialog
 import ../parts/announcer { announce }
 import ../parts/copying { CopyButton }
 import ../rules/roster { Learner }
-import ../rules/sheet { Contents, Sheet }
+import ../rules/sent_copy { Contents, SentCopy }
 import ../saved
 
 const not_stored = "Not saved. This browser couldn’t store these answers, so keep the copy. They only count until the page is closed."
@@ -22,7 +22,7 @@ fn outcome_of(remarks: [Remark]) -> Text {
 }
 
 pub view SendAnswers() {
-  live text = sheet.write(saved.learner)
+  live text = sent_copy.write(saved.learner)
 
   <section aria-labelledby="send-heading">
     <h2 id="send-heading">"Send your answers to the designers"</h2>
@@ -56,7 +56,7 @@ pub view CollectAnswers() {
     skip if running
 
     is_retry = not saved.are_answers_stored
-    contents = sheet.read(@pasted) catch problem {
+    contents = sent_copy.read(@pasted) catch problem {
       return tell("Nothing was added. {problem.message()}")
     }
 
@@ -87,7 +87,7 @@ pub view CollectAnswers() {
     for file in files {
       text = await text_in(file)
       name = Files.name(file)
-      contents = sheet.read(text) catch problem {
+      contents = sent_copy.read(text) catch problem {
         remarks.push(Remark { text: "{name}: {problem.message()}" })
         continue
       }
@@ -103,15 +103,15 @@ pub view CollectAnswers() {
     <h2 id="collect-heading">"Add answers that were sent to you"</h2>
     <uploads.DropZone on.files={@waiting.push_back(value)}>
       <form on.submit={collect_pasted()}>
-        <label for="sheets">"Paste one learner’s answers, or several"</label>
+        <label for="mails">"Paste one learner’s answers, or several"</label>
         <textarea
-          id="sheets"
+          id="mails"
           rows="3"
           spellcheck="false"
-          aria-describedby="sheets-hint"
+          aria-describedby="mails-hint"
           value={edit @pasted}
         ></textarea>
-        <p id="sheets-hint" class="hint">"You can paste a whole mail, or several."</p>
+        <p id="mails-hint" class="hint">"You can paste a whole mail, or several."</p>
         <div class="row">
           <button>"Add these answers"</button>
           <uploads.FileButton accept=".txt,text/plain" on.files={@waiting.push_back(value)}>
@@ -128,14 +128,14 @@ pub view CollectAnswers() {
 fn text_in(file: File) -> Text {
   if await Files.read_text(file) is some(text) { return text }
   bytes = (await Files.read_bytes(file)) else return ""
-  sheet.salvage(bytes) else ""
+  sent_copy.salvage(bytes) else ""
 }
 
 // Returns a remark for each copy in the text. In a retry after a save that failed, the page may
 // have their answers already.
 fn collect(contents: Contents, source: Str, is_retry: Bool) -> List<Remark> {
   var sentences = List<Text?>()
-  for found in contents.sheets {
+  for found in contents.copies {
     if contents.has_corrected(found) {
       sentences.push(none)
     } else {
@@ -147,20 +147,20 @@ fn collect(contents: Contents, source: Str, is_retry: Bool) -> List<Remark> {
   List.filled_by(sentences.size, at => match sentences[at] {
     some(text) => Remark { text, needs_storage: true }
     none => Remark {
-      text: "Passed over a quoted copy from {listed_name(contents.sheets[at].learner)}.",
+      text: "Passed over a quoted copy from {listed_name(contents.copies[at].learner)}.",
     }
   })
 }
 
-// They may be listed under another name than their sheet's, which may be someone else's. They're
+// They may be listed under another name than their copy's, which may be someone else's. They're
 // not listed at all if another tab has deleted them while a dialog was open.
 fn listed_name(sent: Learner) -> Text {
   saved.learners.first_where(it => it.id == sent.id)?.name else sent.name
 }
 
-fn take_in(found: Sheet, contents: Contents, source: Str, is_retry: Bool) -> Text {
+fn take_in(found: SentCopy, contents: Contents, source: Str, is_retry: Bool) -> Text {
   // A copy gets no chance to replace one that has corrected it.
-  proved require not any other in contents.sheets { sheet.corrects(other, found) }
+  proved require not any other in contents.copies { sent_copy.corrects(other, found) }
 
   sent = found.learner
   outcome = saved.merge_learner(sent)

@@ -105,7 +105,7 @@ test "someone who hasn't renamed themselves isn't announced as the designer's ow
   expect heard(tab) == "Added Learner 1 (2), with 1 answer."
 }
 
-fn sheet_with(name: Str, number: Int, picks: [Bool]) -> Text {
+fn copy_with(name: Str, number: Int, picks: [Bool]) -> Text {
   lines = picks.map(is_left => "not y and z: {if is_left { "not y" } else { "y and z" }}\n")
   "Answers from: {name}\nLearner number: {number}\n{lines.join("")}"
 }
@@ -114,7 +114,7 @@ type Sender = ada | ben
 type Signature = own_name | other_name | default_name
 type Sendings = List<(Sender, Signature, [Bool; 2], Bool)> where it.size <= 6
 
-test "each message about a sheet names its sender's row, and no other" (sendings: Sendings) {
+test "each message about a copy names its sender's row, and no other" (sendings: Sendings) {
   tab = open_tab("/?screen=learners")
   var rows = List<Sender>()
   for (sender, signature, picks, is_whole) in sendings {
@@ -124,7 +124,7 @@ test "each message about a sheet names its sender's row, and no other" (sendings
       :default_name => "Learner 1"
     }
 
-    tab.paste(field, sheet_with(name, Int(sender), picks.first_items(if is_whole { 2 } else { 1 })))
+    tab.paste(field, copy_with(name, Int(sender), picks.first_items(if is_whole { 2 } else { 1 })))
     tab.click("Add these answers")
     if not rows.has(sender) { rows.push(sender) }
     listed = tab.texts(css(".roster b"))[1 + (rows.find(sender) else panic("it was just added"))]
@@ -226,7 +226,7 @@ test "sent answers are reported as taken in just if the browser has them" (deliv
   set_time_limit(120s)
   tab = open_tab("/?screen=learners")
   for at, (is_full, delivery) in deliveries {
-    text = sheet_with("Ada", 7, delivery.picks.first_items(if delivery.is_whole { 2 } else { 1 }))
+    text = copy_with("Ada", 7, delivery.picks.first_items(if delivery.is_whole { 2 } else { 1 }))
     tab.set_storage_full(is_full)
     if delivery.is_file {
       tab.add_file("{at}.txt", "text/plain", text.bytes)
@@ -254,7 +254,7 @@ test "sent answers are reported as taken in just if the browser has them" (deliv
     ada = stored?.learners.first_where(it => it.id == 7)
     expect ada is not none
     if delivery.replaces or not is_asked {
-      expect (ada.map(it => sheet.write(it)) else "").starts_with(text)
+      expect (ada.map(it => sent_copy.write(it)) else "").starts_with(text)
     }
   }
 }
@@ -262,7 +262,7 @@ test "sent answers are reported as taken in just if the browser has them" (deliv
 test "a replacement is stored even if another tab deletes its learner while the dialog is open" {
   (other, tab) = (open_tab("/?screen=learners"), open_tab("/?screen=learners"))
   for picks in [[true], [false]] {
-    tab.type(field, sheet_with("Ada", 7, picks))
+    tab.type(field, copy_with("Ada", 7, picks))
     tab.click("Add these answers")
   }
 
@@ -276,7 +276,7 @@ test "a replacement is stored even if another tab deletes its learner while the 
 test "each file that's opened in turn can replace the last" {
   tab = open_tab("/?screen=learners")
   for at, pick in [true, false, true] {
-    tab.add_file("{at}.txt", "text/plain", sheet_with("Ada", 7, [pick]).bytes)
+    tab.add_file("{at}.txt", "text/plain", copy_with("Ada", 7, [pick]).bytes)
     tab.type(css("input[type=file]"), "{at}.txt")
     if at == 0 { continue }
     tab.click("Replace")
@@ -482,24 +482,24 @@ test "a line with just a colon or just a y isn't warned of" {
 fn deliver(tab: BrowserTab, text: Str, is_file: Bool) {
   if not is_file { return add_pasted(tab, text) }
   tab.add_file("a.txt", "text/plain", text.bytes)
-  tab.add_file("b.txt", "text/plain", sheet_with("Ben", 8, [true]).bytes)
+  tab.add_file("b.txt", "text/plain", copy_with("Ben", 8, [true]).bytes)
   tab.drop_files(css(".drop-zone"), ["a.txt", "b.txt"])
 }
 
 test "whatever becomes of a mail's answers, the outcome ends with its doubtful lines" {
   (known, choice) = each(
-    (sheet_with("Cy", 9, [true]), ""),
-    (sheet_with("Ada", 7, [true]), ""),
-    (sheet_with("Ada", 7, [true, true]), ""),
-    (sheet_with("Ada", 7, [false]), "Replace"),
-    (sheet_with("Ada", 7, [false]), "Keep what’s here"),
+    (copy_with("Cy", 9, [true]), ""),
+    (copy_with("Ada", 7, [true]), ""),
+    (copy_with("Ada", 7, [true, true]), ""),
+    (copy_with("Ada", 7, [false]), "Replace"),
+    (copy_with("Ada", 7, [false]), "Keep what’s here"),
   )
 
   (is_file, is_full) = (each(false, true), each(false, true))
   tab = open_tab("/?screen=learners")
   add_pasted(tab, known)
   tab.set_storage_full(is_full)
-  text = "Hello,\nSubject: x plus y\n{sheet_with("Ada", 7, [true, true])}x times y\nAda"
+  text = "Hello,\nSubject: x plus y\n{copy_with("Ada", 7, [true, true])}x times y\nAda"
   deliver(tab, text, is_file)
   if not choice.is_empty() { tab.click(choice) }
   source = if is_file { "a.txt: " } else { "" }
@@ -572,7 +572,7 @@ test "a thread's copies are taken in turn, but for those that a less quoted one 
   var text = "", first_lines = List<Int>()
   for draft in thread {
     first_lines.push(text.lines().size + 1)
-    sent = sheet_with(draft.sender.name, Int(draft.sender), draft.picks)
+    sent = copy_with(draft.sender.name, Int(draft.sender), draft.picks)
     text.add(quoted("{sent}Thanks,", mark: draft.quoting.mark))
   }
 
@@ -609,8 +609,8 @@ test "a thread's copies are taken in turn, but for those that a less quoted one 
   expect heard(tab) == sentences.join(" ") and tab.value(field) == ""
   stored = json.decode<roster.Roster>(tab.stored(:local, "learners") else "")
   for learner in stored.learners[1..] {
-    expect sheet.write(learner)
-      == sheet_with(learner.name, learner.id, kept.get(learner.name) else [])
+    expect sent_copy.write(learner)
+      == copy_with(learner.name, learner.id, kept.get(learner.name) else [])
   }
 }
 

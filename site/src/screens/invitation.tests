@@ -47,7 +47,7 @@ fn follow(tab: BrowserTab, link: Str) {
   tab.click("Start the questions")
 }
 
-fn copy_sheet(tab: BrowserTab) -> List<Text> {
+fn copied_lines(tab: BrowserTab) -> List<Text> {
   tab.click("Copy my answers")
   (tab.copied() else "").lines().map(line => "{line}")
 }
@@ -57,7 +57,7 @@ test "a link to another language starts a learner afresh, and one to a revised t
   tab = open_tab("/")
   answer_survey(tab, [])
   tab.click("Learners")
-  about_sprout = copy_sheet(tab)
+  about_sprout = copied_lines(tab)
   tab.visit(link_to(Preset.c.text))
   expect text_of(tab, "#afresh")
     == "This is a different language from Sprout, so you’ll start afresh, as a new learner with no answers. Learner 1 stays listed at Learners, with every answer."
@@ -68,7 +68,7 @@ test "a link to another language starts a learner afresh, and one to a revised t
   tab.click("Learners")
   expect tab.texts(css(".roster b")) == ["Learner 1", "Learner 1 (2)"]
   expect tab.is_visible("Answering now: Learner 1 (2)")
-  about_c = copy_sheet(tab)
+  about_c = copied_lines(tab)
   expect about_c[2..] == ["{first}: not sure"] and about_c[1] != about_sprout[1]
 
   revised = Preset.c.text
@@ -79,7 +79,7 @@ test "a link to another language starts a learner afresh, and one to a revised t
   tab.click("Learners")
   expect tab.count(css(".roster li")) == 2
   tab.click("Switch to Learner 1")
-  expect copy_sheet(tab) == about_sprout and about_sprout.size == 2 + 35
+  expect copied_lines(tab) == about_sprout and about_sprout.size == 2 + 35
 }
 
 test "a link adds no learner for someone who has no answers" {
@@ -128,24 +128,24 @@ type Changes = List<(Bool, Change)> where it.size <= 4
 test "links never mix up two languages' answers, or lose any" (changes: Changes) {
   set_time_limit(120s)
   tab = open_with(source_of(:c, false))
-  var language = Language.c, sheets: List<List<Text>> = [[]], current = 0
+  var language = Language.c, copies: List<List<Text>> = [[]], current = 0
   for (answers_first, change) in changes {
     if answers_first {
       tab.click("Questions")
-      sheets[current].push("{asked(tab)}: not sure")
+      copies[current].push("{asked(tab)}: not sure")
       tab.press_in(css("h1"), "3")
     }
 
     match change {
       :follow(other, is_revised) => {
         tab.visit("/#table={table_link.pack(source_of(other, is_revised))}")
-        is_afresh = other != language and not sheets[current].is_empty()
+        is_afresh = other != language and not copies[current].is_empty()
         expect tab.screen().contains("afresh") == is_afresh
         tab.click("Start the questions")
         language = other
         if is_afresh {
-          current = sheets.size
-          sheets.push([])
+          current = copies.size
+          copies.push([])
         }
       }
       :save(other) => {
@@ -164,18 +164,18 @@ test "links never mix up two languages' answers, or lose any" (changes: Changes)
 
   tab.visit("/?screen=learners")
   names = tab.texts(css(".roster b"))
-  expect names.size == sheets.size and tab.is_visible("Answering now: {names[current]}")
+  expect names.size == copies.size and tab.is_visible("Answering now: {names[current]}")
   for at, name in names {
     if tab.is_visible("Switch to {name}") { tab.click("Switch to {name}") }
-    if sheets[at].is_empty() {
+    if copies[at].is_empty() {
       expect tab.is_visible("{name} has no answers to send yet.")
     } else {
-      expect copy_sheet(tab)[2..] == sheets[at]
+      expect copied_lines(tab)[2..] == copies[at]
     }
   }
 }
 
-test "a table, link or sheet whose underscores were never checked still opens" {
+test "a table, link or copy whose underscores were never checked still opens" {
   source = "language: Old\nprefix: x_or\npostfix: bit_and, bit and"
   learner = open_tab("/", browser: "learner")
   follow(learner, "/#table={table_link.pack(source)}")
@@ -184,7 +184,7 @@ test "a table, link or sheet whose underscores were never checked still opens" {
 
   designer = open_with(source)
   designer.click("Learners")
-  designer.type(css("#sheets"), copy_sheet(learner).join("\n"))
+  designer.type(css("#mails"), copied_lines(learner).join("\n"))
   designer.click("Add these answers")
   expect designer.texts(css(".roster small"))[1] == "2 of 2 questions answered"
   for target in ["Table", "Save table"] { designer.click(target) }

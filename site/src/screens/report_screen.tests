@@ -99,7 +99,7 @@ fn open_with_ada(between: [Text]) -> BrowserTab {
   tab = open_with("left: times\nleft: plus")
   tab.click("Learners")
   header = "Answers from: Ada\nLearner number: 7\nx plus y times z: not sure"
-  tab.type(css("#sheets"), "{header}\n{between.join("\n")}\nx plus y plus z: y plus z")
+  tab.type(css("#mails"), "{header}\n{between.join("\n")}\nx plus y plus z: y plus z")
   tab.click("Add these answers")
   tab
 }
@@ -174,7 +174,7 @@ const ada_and_ben = """
 fn open_with_ada_and_ben(table: Str) -> BrowserTab {
   tab = open_with(table)
   tab.click("Learners")
-  tab.type(css("#sheets"), ada_and_ben)
+  tab.type(css("#mails"), ada_and_ben)
   tab.click("Add these answers")
   tab
 }
@@ -247,7 +247,7 @@ test "a long list's size control keeps the focus at every size, even once the li
   answers = prefixes.map(name => "{name} y one: not sure\n{name} y two: not sure\n").join("")
   tab = open_with(table_with(prefixes))
   tab.click("Learners")
-  tab.type(css("#sheets"), "Answers from: Ada\nLearner number: 7\n{answers}")
+  tab.type(css("#mails"), "Answers from: Ada\nLearner number: 7\n{answers}")
   for target in ["Add these answers", "Surprises"] { tab.click(target) }
   control = css("{list} > :not(.card) select")
   sizes = tab.texts(css("{list} > :not(.card) option"))

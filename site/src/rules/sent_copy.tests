@@ -4,9 +4,9 @@ import ./table_text
 
 const sample = "postfix: is null\nprefix: not, not sure\nleft: divided by, größer"
 
-fn learners_in(text: Str) -> List<Learner> { read(text).sheets.map(it => it.learner) }
+fn learners_in(text: Str) -> List<Learner> { read(text).copies.map(it => it.learner) }
 
-test "a sheet has a plain line for each answer" {
+test "a copy has a plain line for each answer" {
   answers =
     answers_of(table_of(sample), ["(not y) is null", "x größer (y divided by z)", "not y größer z"])
   expect write(Learner { id: 7, name: "Ada: Jr", answers }) == """
@@ -19,14 +19,14 @@ test "a sheet has a plain line for each answer" {
     """
 }
 
-test "sheets read back, even when they're quoted in a mail" (picks: List<(u8, Side?)>, id: Int) {
+test "copies read back, even when they're quoted in a mail" (picks: List<(u8, Side?)>, id: Int) {
   ada = Learner { id, name: "Ada: Jr", answers: generated_answers(table_of(sample), picks) }
   ben = Learner { id: 2, name: "Ben" }
   expect learners_in(write(ada)) == [ada]
   expect learners_in("Hello!\n\n{write(ben)}\n{write(ada)}".replace("\n", "\r\n> ")) == [ben, ada]
 }
 
-// Some of the words that a sheet uses for itself, and some whose case or spacing is awkward.
+// Some of the words that a copy uses for itself, and some whose case or spacing is awkward.
 const awkward_words: List<Text> = [
   "not",
   "sure",
@@ -40,7 +40,7 @@ const awkward_words: List<Text> = [
   "\u{a0}",
 ]
 
-test "sheets read back whatever the operators are called" (names: [[u8; 2]; 3], chosen: Side?) {
+test "copies read back whatever the operators are called" (names: [[u8; 2]; 3], chosen: Side?) {
   called =
     names.map(picks => picks.map(at => awkward_words[Int(at) % awkward_words.size]).join(" "))
   table = table_text.read(
@@ -58,7 +58,7 @@ test "sheets read back whatever the operators are called" (names: [[u8; 2]; 3], 
   expect learners_in(write(learner)) == [learner]
 }
 
-test "a sheet reads back whatever its learner is called" (typed: Text) {
+test "a copy reads back whatever its learner is called" (typed: Text) {
   // A field for a name has one line, and the roster trims it.
   name = unicode.trim(typed.replace("\n", "").replace("\r", ""))
   if name.is_blank() { return }
@@ -70,9 +70,9 @@ test "a file may begin with a byte order mark" {
   expect learners_in("\u{feff}{write(ada)}") == [ada]
 }
 
-test "a damaged sheet is refused by its line" {
+test "a damaged copy is refused by its line" {
   header = "Answers from: Ada\nLearner number: 7\n"
-  expect read("Hello!") fails Problem.no_sheet
+  expect read("Hello!") fails Problem.no_copy
   expect read("x plus y times z: x plus y") fails Problem.no_name(1)
   expect read("\nAnswers from: Ada") fails Problem.no_number(2)
   expect read("Answers from: Ada\nnot y plus z: not y") fails Problem.no_number(1)
@@ -87,7 +87,7 @@ test "a damaged sheet is refused by its line" {
   }
 }
 
-test "a sheet whose first line is damaged isn't skipped as a greeting" {
+test "a copy whose first line is damaged isn't skipped as a greeting" {
   ada = "Here are mine. Answers from: Ada\nLearner number: 7\nnot y plus z: not y\n"
   expect read("{ada}Answers from: Ben\nLearner number: 8") fails Problem.no_name(2)
 }
@@ -106,7 +106,7 @@ test "whichever lines are damaged, no other answer goes missing" (damage: [(u8, 
   expect found.sum(learner => learner.answers.size) == intact
 }
 
-test "a sheet may have the invisible spaces of a mail, or of files that were joined" {
+test "a copy may have the invisible spaces of a mail, or of files that were joined" {
   (ada, ben) = (Learner { id: 1, name: "Ada" }, Learner { id: 2, name: "Ben" })
   gap = each("\u{a0}\n", ">\u{a0}>\u{a0}", "\u{feff}")
   expect learners_in("{write(ada)}{gap}{write(ben)}") == [ada, ben]
@@ -115,7 +115,7 @@ test "a sheet may have the invisible spaces of a mail, or of files that were joi
 const from_ada = "Answers from: Ada\nLearner number: 7\nx plus y times z: x plus y\n"
 const from_ben = "Answers from: Ben\nLearner number: 8\nnot y equals z: not sure\n"
 
-// Lines of a mail's own, many of which have something in common with a sheet's.
+// Lines of a mail's own, many of which have something in common with a copy's.
 const mail_lines: List<Text> = [
   "",
   "Thanks,",
@@ -169,7 +169,7 @@ test "the text after each learner's answers makes no difference" (first: Mail, m
 }
 
 test "a signature may have any characters" (signature: Text) {
-  // These two are a sheet's lines, and not the mail's own.
+  // These two are a copy's lines, and not the mail's own.
   if signature.contains("Answers from:") { return }
   if signature.lines().any(line => strict_answer_in(line.replace(">", "")) is not none) { return }
   sign_off = "Thanks,\n{signature}"
@@ -207,7 +207,7 @@ test "an answer that comes after other text is neither dropped nor added" {
   expect read("{from_ada}{between}\n> not y equals z: not y") fails Problem.not_an_answer(4)
 }
 
-test "a second sheet whose first line is damaged isn't taken for the first one's sign-off" {
+test "a second copy whose first line is damaged isn't taken for the first one's sign-off" {
   expect read("{from_ada}Thanks,\nAda\nHere are mine. {from_ben}") fails Problem.no_name(7)
   expect read(from_ada + from_ben.replace("Answers from: Ben\n", "")) fails Problem.not_an_answer(4)
 }
@@ -223,7 +223,7 @@ fn read_latin_1(text: Str) -> List<Learner> { learners_in(salvage(in_latin_1(tex
 test "only a mail's own text may be in another encoding than UTF-8" {
   expect read_latin_1("Grüß dich\n{from_ada}Viele Grüße\n{from_ben}Investigación y más: 12")
     == learners_in(from_ada + from_ben)
-  expect read_latin_1(from_ada.replace("Ada", "Jürgen")) fails Problem.no_sheet
+  expect read_latin_1(from_ada.replace("Ada", "Jürgen")) fails Problem.no_copy
   expect read_latin_1("{from_ada}x größer y plus z: not sure") fails Problem.not_an_answer(4)
   expect read_latin_1("{from_ada}über y is null: über y") fails Problem.not_an_answer(4)
 }

@@ -1,11 +1,11 @@
-// A learner's answers as plain text, which they can send to the designers by any means.
+// A copy of a learner's answers as plain text, which they can send to the designers by any means.
 //
 //     Answers from: Ada
 //     Learner number: 4821
 //     x plus y times z: y times z
 //     not y equals z: not sure
 //
-// No operator's name has x, y or z in it, so a sheet can be read without its table.
+// No operator's name has x, y or z in it, so a copy can be read without its table.
 import unicode
 import ./answer { Answer }
 import ./operators { Operator }
@@ -36,20 +36,20 @@ fn line_for(answer: Answer) -> Text {
   "{before} y {after}: {chosen}"
 }
 
-pub type Problem = no_sheet | no_name(line: Int) | no_number(line: Int) | not_an_answer(line: Int)
+pub type Problem = no_copy | no_name(line: Int) | no_number(line: Int) | not_an_answer(line: Int)
 
 // One copy of a learner's answers. Its "Answers from:" line has `quote_depth` marks of ">".
-pub data Sheet { learner: Learner, first_line: Int, quote_depth: Int }
+pub data SentCopy { learner: Learner, first_line: Int, quote_depth: Int }
 
 // `doubtful_lines` has the number of each line that was passed over, but looks like an answer.
-pub data Contents { sheets: List<Sheet>, doubtful_lines: List<Int> }
+pub data Contents { copies: List<SentCopy>, doubtful_lines: List<Int> }
 
-// Reads one sheet, or several, and passes over the mail's own text before and after each.
+// Reads one copy, or several, and passes over the mail's own text before and after each.
 pub fn read(text: Str) -> Contents {
   // Each learner gets just the answers between their name and the next, whatever else is there. So
   // none is passed over, or given to someone else.
   claim if succeeds {
-    result.sheets.flat_map(lines_of) == text.lines().flat_map(name_or_answer)
+    result.copies.flat_map(lines_of) == text.lines().flat_map(name_or_answer)
   }
 
   // Any other line that looks like an answer is listed, in order, and no more are.
@@ -57,30 +57,30 @@ pub fn read(text: Str) -> Contents {
     result.doubtful_lines == doubtful_among(text.lines(), text.lines().size)
   }
 
-  var sheets = List<Sheet>(), name: Text? = none, name_line = 0, quote_depth = 0
+  var copies = List<SentCopy>(), name: Text? = none, name_line = 0, quote_depth = 0
   var doubtful_lines = List<Int>()
 
   // Set once other text has followed a learner's answers. If one more answer then turns up, that
-  // text was part of a damaged sheet after all, and this is what's wrong with it.
+  // text was part of a damaged copy after all, and this is what's wrong with it.
   var interruption: Problem? = none
   lines = text.lines()
   for index, written in lines {
     invariant lines[..index].flat_map(name_or_answer)
-      == sheets.flat_map(lines_of)
+      == copies.flat_map(lines_of)
         + if name is some(named) { [Line.name(named, quote_depth)] } else { [] }
 
     invariant doubtful_lines == doubtful_among(lines, index)
 
-    spec before = sheets
+    spec before = copies
     line = classify(written)
-    if line is not :name(_, _) | :answer(_) and looks_like_an_answer(written) {
+    if line is not :name(_, _) | :answer(_) and calls_for_a_warning(written) {
       doubtful_lines.push(index + 1)
     }
 
     if line is :blank { continue }
     if name.take() is some(named) {
       :number(id) = line else fail Problem.no_number(name_line)
-      sheets.push(Sheet {
+      copies.push(SentCopy {
         learner: Learner { id, name: named },
         first_line: name_line,
         quote_depth,
@@ -90,17 +90,15 @@ pub fn read(text: Str) -> Contents {
       quote_depth = depth
       name_line = index + 1
       interruption = none
-    } else if edit sheets.last() is some(sheet) {
+    } else if edit copies.last() is some(found) {
       if line is :answer(answer) {
         if interruption is some(problem) { fail problem }
         spec added = answer
-        sheet.learner.answers.push(answer)
-        proof one_more_answer(before, sheets, added)
+        found.learner.answers.push(answer)
+        proof one_more_answer(before, copies, added)
       } else if interruption is none {
         problem = Problem.not_an_answer(index + 1)
-        if sheet.learner.answers.is_empty() or begins_like_an_answer(unquoted(written)) {
-          fail problem
-        }
+        if found.learner.answers.is_empty() or calls_for_refusal(unquoted(written)) { fail problem }
 
         interruption = problem
       } else if line is :number(_) {
@@ -112,13 +110,13 @@ pub fn read(text: Str) -> Contents {
   }
 
   if name is not none { fail Problem.no_number(name_line) }
-  if sheets.is_empty() { fail Problem.no_sheet }
-  Contents { sheets, doubtful_lines }
+  if copies.is_empty() { fail Problem.no_copy }
+  Contents { copies, doubtful_lines }
 }
 
-spec fn lines_of(sheet: Sheet) -> [Line] {
-  [Line.name(sheet.learner.name, sheet.quote_depth)]
-    + sheet.learner.answers.map(it => Line.answer(it))
+spec fn lines_of(found: SentCopy) -> [Line] {
+  [Line.name(found.learner.name, found.quote_depth)]
+    + found.learner.answers.map(it => Line.answer(it))
 }
 
 spec fn name_or_answer(written: Str) -> [Line] {
@@ -128,11 +126,11 @@ spec fn name_or_answer(written: Str) -> [Line] {
 
 spec fn doubtful_among(lines: [Str], count: Int) -> [Int] {
   range_list(0, count)
-    .filter(at => name_or_answer(lines[at]).is_empty() and looks_like_an_answer(lines[at]))
+    .filter(at => name_or_answer(lines[at]).is_empty() and calls_for_a_warning(lines[at]))
     .map(at => at + 1)
 }
 
-proof fn one_more_answer(before: [Sheet], after: [Sheet], answer: Answer) {
+proof fn one_more_answer(before: [SentCopy], after: [SentCopy], answer: Answer) {
   require before.size > 0 and after.size == before.size
   require after[..after.size - 1] == before[..before.size - 1]
   require after[after.size - 1].quote_depth == before[before.size - 1].quote_depth
@@ -142,23 +140,23 @@ proof fn one_more_answer(before: [Sheet], after: [Sheet], answer: Answer) {
   claim after.flat_map(lines_of) == before.flat_map(lines_of) + [Line.answer(answer)]
 }
 
-pub fn Contents.copies_from(self, id: Int) -> Int { @sheets.count(it => it.learner.id == id) }
+pub fn Contents.copies_from(self, id: Int) -> Int { @copies.count(it => it.learner.id == id) }
 
 // A reply quotes what came before it, so of two copies that disagree, the less quoted is the newer.
-pub fn Contents.has_corrected(self, sheet: Sheet) -> Bool {
-  claim result == any other in @sheets { corrects(other, sheet) }
+pub fn Contents.has_corrected(self, found: SentCopy) -> Bool {
+  claim result == any other in @copies { corrects(other, found) }
 
-  answers = sheet.learner.answers
-  @sheets.any(other => {
-    other.learner.id == sheet.learner.id
-      and other.quote_depth < sheet.quote_depth
+  answers = found.learner.answers
+  @copies.any(other => {
+    other.learner.id == found.learner.id
+      and other.quote_depth < found.quote_depth
       and not other.learner.answers.starts_with(answers)
       and not answers.starts_with(other.learner.answers)
   })
 }
 
 // They disagree if they have different answers at some place.
-pub spec fn corrects(newer: Sheet, older: Sheet) -> Bool {
+pub spec fn corrects(newer: SentCopy, older: SentCopy) -> Bool {
   newer.learner.id == older.learner.id
     and newer.quote_depth < older.quote_depth
     and any at, answer in newer.learner.answers {
@@ -199,7 +197,7 @@ fn unquoted(line: Str) -> Str { unicode.trim(split_quoting(line).1) }
 
 fn number_in(line: Str) -> Int? { unicode.trim(try line.strip_prefix(number_label)).to_int() }
 
-// The operators of a question such as "x plus y times z", and its two parts as a sheet has them.
+// The operators of a question such as "x plus y times z", and its two parts as a copy has them.
 data Asked { left: Operator, right: Operator, left_part: Text, right_part: Text }
 
 fn question_in(text: Str) -> Asked? {
@@ -231,7 +229,7 @@ fn answer_in(line: Str) -> Answer? {
 
 // Tells a last answer that's been cut short, wrapped or added to from the start of a sign-off. A y
 // isn't enough, as "gracias y saludos" has one, and nor is an x too, as in "x Ada y Ben".
-fn begins_like_an_answer(line: Str) -> Bool {
+fn calls_for_refusal(line: Str) -> Bool {
   legible = line.replace(unreadable, "a")  // What was lost may have been a letter of a name.
   (_, unbulleted) = unicode.split_prefix_where(legible, unicode.is_punctuation_or_symbol)
   (question, reply) = unbulleted.cut(':')
@@ -245,7 +243,7 @@ fn begins_like_an_answer(line: Str) -> Bool {
 }
 
 // A sign-off can't always be told from a damaged answer, so this is a rough rule, and only warns.
-fn looks_like_an_answer(line: Str) -> Bool {
+fn calls_for_a_warning(line: Str) -> Bool {
   var spaced = ""
   for letter in unicode.lower(unquoted(line)).chars {
     spaced.push_char(if letter == ':' or letter.is_space() { ' ' } else { letter })
@@ -265,7 +263,7 @@ pub fn Contents.warning(self) -> Text? {
 
 pub fn Problem.message(self) -> Text {
   match self {
-    :no_sheet => "There are no answers in that. They begin with a line such as “{name_label} Ada”."
+    :no_copy => "There are no answers in that. They begin with a line such as “{name_label} Ada”."
     :no_name(line) => "Line {line} has to come after a line that begins with “{name_label}”."
     :no_number(line) => "Line {line} has to be followed by the learner’s number."
     :not_an_answer(line) => "Line {line} isn’t an answer."
