@@ -57,61 +57,97 @@ pub fn read(text: Str) -> Contents {
     result.doubtful_lines == doubtful_among(text.lines(), text.lines().size)
   }
 
-  var copies = List<SentCopy>(), name: Text? = none, name_line = 0, quote_depth = 0
-  var doubtful_lines = List<Int>()
+  written = text.lines()
+  lines = classify_or_refuse(written)
+  Contents { copies: copies_in(lines), doubtful_lines: doubtful_in(written, lines) }
+}
 
-  // Set once other text has followed a learner's answers. If one more answer then turns up, that
-  // text was part of a damaged copy after all, and this is what's wrong with it.
-  var interruption: Problem? = none
-  lines = text.lines()
-  for index, written in lines {
-    invariant lines[..index].flat_map(name_or_answer)
-      == copies.flat_map(lines_of)
-        + if name is some(named) { [Line.name(named, quote_depth)] } else { [] }
+type Line = blank | name(Text, quote_depth: Int) | number(Int) | answer(Answer) | other
 
-    invariant doubtful_lines == doubtful_among(lines, index)
+// How far reading has got. Text after a learner's answers is taken for a sign-off. If one more
+// answer then turns up, it was part of a damaged copy after all, and `damage` is what's wrong.
+type Place =
+  | greeting
+  | after_name(line: Int)
+  | after_number
+  | after_answer
+  | sign_off(damage: Problem)
+
+// Fails at the first sign of a damaged copy.
+fn classify_or_refuse(written: [Str]) -> List<Line> {
+  claim if succeeds { result == written.map(classify) }
+  claim if succeeds {
+    result.flat_map(if_name_or_answer) == written.flat_map(name_or_answer)
+  }
+
+  var lines = List<Line>(), place = Place.greeting
+  for index, text in written {
+    invariant lines.flat_map(if_name_or_answer) == written[..index].flat_map(name_or_answer)
+
+    line = classify(text)
+    place = place.after(line, text, line_number: index + 1)
+    lines.push(line)
+  }
+
+  if place is :greeting { fail Problem.no_copy }
+  if place is :after_name(name_line) { fail Problem.no_number(name_line) }
+  lines
+}
+
+fn Place.after(self, line: Line, text: Str, line_number: Int) -> Place {
+  match (self, line) {
+    (_, :blank) => self
+    (:after_name(_), :number(_)) => :after_number
+    (:after_name(name_line), _) => fail Problem.no_number(name_line)
+    (_, :name(_, _)) => :after_name(line_number)
+    (:greeting, :other) => self
+    (:greeting, _) => fail Problem.no_name(line_number)
+    (:sign_off(damage), :answer(_)) => fail damage
+    (:sign_off(_), :number(_)) => :sign_off(:no_name(line_number))
+    (:sign_off(_), :other) => self
+    (_, :answer(_)) => :after_answer
+    (:after_answer, _) if not calls_for_refusal(text) => :sign_off(:not_an_answer(line_number))
+    else => fail Problem.not_an_answer(line_number)
+  }
+}
+
+// The lines are those of a text that wasn't refused.
+fn copies_in(lines: [Line]) -> List<SentCopy> {
+  claim result.flat_map(lines_of) == lines.flat_map(if_name_or_answer)
+
+  var copies = List<SentCopy>()
+  for index, line in lines {
+    invariant copies.flat_map(lines_of) == lines[..index].flat_map(if_name_or_answer)
 
     spec before = copies
-    line = classify(written)
-    if line is not :name(_, _) | :answer(_) and calls_for_a_warning(written) {
-      doubtful_lines.push(index + 1)
-    }
-
-    if line is :blank { continue }
-    if name.take() is some(named) {
-      :number(id) = line else fail Problem.no_number(name_line)
-      copies.push(SentCopy {
-        learner: Learner { id, name: named },
-        first_line: name_line,
-        quote_depth,
-      })
-    } else if line is :name(named, depth) {
-      name = named
-      quote_depth = depth
-      name_line = index + 1
-      interruption = none
-    } else if edit copies.last() is some(found) {
-      if line is :answer(answer) {
-        if interruption is some(problem) { fail problem }
-        spec added = answer
-        found.learner.answers.push(answer)
-        proof one_more_answer(before, copies, added)
-      } else if interruption is none {
-        problem = Problem.not_an_answer(index + 1)
-        if found.learner.answers.is_empty() or calls_for_refusal(unquoted(written)) { fail problem }
-
-        interruption = problem
-      } else if line is :number(_) {
-        interruption = Problem.no_name(index + 1)
-      }
-    } else if line is :number(_) | :answer(_) {
-      fail Problem.no_name(index + 1)
+    if line is :name(name, quote_depth) {
+      some(:number(id)) = lines[index + 1..].first_where(it => it is not :blank)
+        else panic("a name with no number after it is refused")
+      copies.push(SentCopy { learner: Learner { id, name }, first_line: index + 1, quote_depth })
+    } else if line is :answer(answer) {
+      edit latest = copies.last() else panic("an answer before the first name is refused")
+      latest.learner.answers.push(answer)
+      proof one_more_answer(before, copies, answer)
     }
   }
 
-  if name is not none { fail Problem.no_number(name_line) }
-  if copies.is_empty() { fail Problem.no_copy }
-  Contents { copies, doubtful_lines }
+  copies
+}
+
+fn doubtful_in(written: [Str], lines: [Line]) -> List<Int> {
+  proved require lines == written.map(classify)
+  claim result == doubtful_among(written, written.size)
+
+  var doubtful = List<Int>()
+  for index, line in lines {
+    invariant doubtful == doubtful_among(written, index)
+
+    if line is not :name(_, _) | :answer(_) and calls_for_a_warning(written[index]) {
+      doubtful.push(index + 1)
+    }
+  }
+
+  doubtful
 }
 
 spec fn lines_of(found: SentCopy) -> [Line] {
@@ -119,8 +155,9 @@ spec fn lines_of(found: SentCopy) -> [Line] {
     + found.learner.answers.map(it => Line.answer(it))
 }
 
-spec fn name_or_answer(written: Str) -> [Line] {
-  line = classify(written)
+spec fn name_or_answer(written: Str) -> [Line] { if_name_or_answer(classify(written)) }
+
+spec fn if_name_or_answer(line: Line) -> [Line] {
   if line is :name(_, _) | :answer(_) { [line] } else { [] }
 }
 
@@ -174,8 +211,6 @@ pub fn salvage(bytes: [u8]) -> Text? {
   if is_garbled { none } else { text }
 }
 
-type Line = blank | name(Text, quote_depth: Int) | number(Int) | answer(Answer) | other
-
 fn classify(written: Str) -> Line {
   line = unquoted(written)
   if line.is_empty() { return :blank }
@@ -227,10 +262,12 @@ fn answer_in(line: Str) -> Answer? {
   if chosen == "not sure" { Answer { left, right, chosen: none } } else { none }
 }
 
-// Tells a last answer that's been cut short, wrapped or added to from the start of a sign-off. A y
-// isn't enough, as "gracias y saludos" has one, and nor is an x too, as in "x Ada y Ben".
+// Whether the line after a learner's answers is a last one that's been cut short, wrapped or added
+// to, and not the start of a sign-off. A y isn't enough, as "gracias y saludos" has one, and nor is
+// an x too, as in "x Ada y Ben".
 fn calls_for_refusal(line: Str) -> Bool {
-  legible = line.replace(unreadable, "a")  // What was lost may have been a letter of a name.
+  // What was lost may have been a letter of a name.
+  legible = unquoted(line).replace(unreadable, "a")
   (_, unbulleted) = unicode.split_prefix_where(legible, unicode.is_punctuation_or_symbol)
   (question, reply) = unbulleted.cut(':')
   asked = question_in(question) else return false
@@ -242,7 +279,8 @@ fn calls_for_refusal(line: Str) -> Bool {
   })
 }
 
-// A sign-off can't always be told from a damaged answer, so this is a rough rule, and only warns.
+// Whether a line that's passed over looks like an answer. A sign-off can't always be told from a
+// damaged answer, so this is only a rough rule.
 fn calls_for_a_warning(line: Str) -> Bool {
   var spaced = ""
   for letter in unicode.lower(unquoted(line)).chars {
