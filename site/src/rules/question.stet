@@ -5,6 +5,13 @@ import ./expression { Expression }
 import ./grouping
 import ./operators { Entry, Table, goes_first }
 
+// Every question calls its values by these names, so no operator's name may have them. Copies that
+// have been sent are read by them too.
+pub const left_value = "x"
+pub const middle_value = "y"
+pub const right_value = "z"
+pub const value_names: List<Text> = [left_value, middle_value, right_value]
+
 pub type Side = left | right
 pub Side is Json
 
@@ -34,9 +41,9 @@ pub fn Question.correct(self) -> Side {
 }
 
 pub fn Question.expression(self) -> Expression {
-  first = if @left.kind == :prefix { "" } else { "x" }
-  last = if @right.kind == :postfix { "" } else { "z" }
-  Expression { operators: [@left, @right], values: [first, "y", last] }
+  first = if @left.kind == :prefix { "" } else { left_value }
+  last = if @right.kind == :postfix { "" } else { right_value }
+  Expression { operators: [@left, @right], values: [first, middle_value, last] }
 }
 
 pub fn Question.spoken(self) -> Text { @expression().spoken() }

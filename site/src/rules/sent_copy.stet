@@ -9,6 +9,7 @@
 import unicode
 import ./answer { Answer }
 import ./operators { Operator }
+import ./question { left_value, middle_value, right_value, value_names }
 import ./roster { Learner }
 import ./table_text { can_be_in_a_name }
 import ./words
@@ -25,15 +26,16 @@ pub fn write(learner: Learner) -> Text {
 }
 
 fn line_for(answer: Answer) -> Text {
-  before = if answer.left.takes_left_value() { "x {answer.left.name}" } else { answer.left.name }
-  after = if answer.right.takes_right_value() { "{answer.right.name} z" } else { answer.right.name }
+  (left, right) = (answer.left, answer.right)
+  before = if left.takes_left_value() { "{left_value} {left.name}" } else { left.name }
+  after = if right.takes_right_value() { "{right.name} {right_value}" } else { right.name }
   chosen = match answer.chosen {
-    some(:left) => "{before} y"
-    some(:right) => "y {after}"
+    some(:left) => "{before} {middle_value}"
+    some(:right) => "{middle_value} {after}"
     none => "not sure"
   }
 
-  "{before} y {after}: {chosen}"
+  "{before} {middle_value} {after}: {chosen}"
 }
 
 pub type Problem = no_copy | no_name(line: Int) | no_number(line: Int) | not_an_answer(line: Int)
@@ -237,20 +239,20 @@ data Asked { left: Operator, right: Operator, left_part: Text, right_part: Text 
 
 fn question_in(text: Str) -> Asked? {
   expression = tidy(text)
-  (before, some(after)) = expression.cut_text(" y ") else return none
-  left = match before.strip_prefix("x ") {
+  (before, some(after)) = expression.cut_text(" {middle_value} ") else return none
+  left = match before.strip_prefix("{left_value} ") {
     some(name) => Operator { name, position: :infix }
     none => Operator { name: before, position: :prefix }
   }
 
-  right = match after.strip_suffix(" z") {
+  right = match after.strip_suffix(" {right_value}") {
     some(name) => Operator { name, position: :infix }
     none => Operator { name: after, position: :postfix }
   }
 
   // "Not sure" doesn't repeat the names, so a stray bullet would pass for part of one.
   if not words.split("{left.name} {right.name}").all(it => can_be_in_a_name(it)) { return none }
-  Asked { left, right, left_part: "{before} y", right_part: "y {after}" }
+  Asked { left, right, left_part: "{before} {middle_value}", right_part: "{middle_value} {after}" }
 }
 
 fn answer_in(line: Str) -> Answer? {
@@ -287,7 +289,7 @@ fn calls_for_a_warning(line: Str) -> Bool {
     spaced.push_char(if letter == ':' or letter.is_space() { ' ' } else { letter })
   }
 
-  values = ["x", "y", "z"].count(value => spaced.words().list().has(value))
+  values = value_names.count(value => spaced.words().list().has(value))
   values + (if line.has(':') { 1 } else { 0 }) >= 2
 }
 

@@ -7,15 +7,12 @@
 //     ask: negative, times
 import unicode
 import ./operators { Entry, Kind, Table }
-import ./question { questions_in }
+import ./question { left_value, middle_value, questions_in, right_value, value_names }
 import ./round { Plan, Request }
 import ./words
 
 // The number of questions grows as the square of this, and a link can carry any table.
 pub const max_operators = 60
-
-// Every question calls its values by these names, so no operator's name may have them.
-const value_names: List<Text> = ["x", "y", "z"]
 
 pub fn can_be_in_a_name(word: Str) -> Bool {
   not words.is_symbol(word) and not value_names.has(word)
@@ -223,7 +220,7 @@ fn explain(flaw: Flaw) -> Text {
     :unnamed(symbol) => "{symbol} needs a spoken name before it, as in “plus +”."
     :symbol_inside_name(written) => "in “{written}”, write the name in plain words and its symbol last. Commas go between operators."
     :brackets(name) => "write the symbol for “{name}” without round brackets."
-    :names_a_value(name) => "rename “{name}”, since x, y and z are the values in every question."
+    :names_a_value(name) => "rename “{name}”, since {left_value}, {middle_value} and {right_value} are the values in every question."
     :name_taken(name) => "“{name}” is already in the table. Give each operator a name of its own."
     :symbol_taken(symbol, other) => "the symbol {symbol} already stands for “{other}”."
     :heard_two_ways(name, first, second) =>

@@ -42,6 +42,8 @@ test "a line that can't be read is refused by its number" {
   expect read("left: x or") fails Problem { flaw: :names_a_value("x or"), .. }
   expect read("left: by Y") fails Problem { flaw: :names_a_value("by y"), .. }
   expect read("left: z") fails Problem { flaw: :names_a_value("z"), .. }
+  expect problem_in("left: z")
+    == "Line 1: rename “z”, since x, y and z are the values in every question."
 }
 
 test "a table that would leave an expression with no grouping, or with two, is refused" {
