@@ -4,22 +4,9 @@ import uploads
 import widgets/dialog
 import ../parts/announcer { announce }
 import ../parts/copying { CopyButton }
-import ../rules/roster { Learner }
+import ../rules/outcome { Fate, Outcome, Source }
 import ../rules/sent_copy { Contents, SentCopy }
 import ../saved
-
-const not_stored = "Not saved. This browser couldn’t store these answers, so keep the copy. They only count until the page is closed."
-
-// Part of an outcome. One that `needs_storage` is only true if the answers are then stored.
-data Remark { text: Text, needs_storage: Bool = false }
-
-fn outcome_of(remarks: [Remark]) -> Text {
-  if saved.are_answers_stored or not remarks.any(it => it.needs_storage) {
-    return remarks.map(it => it.text).join(" ")
-  }
-
-  (["{not_stored}"] + remarks.filter(it => not it.needs_storage).map(it => it.text)).join(" ")
-}
 
 pub view SendAnswers() {
   live text = sent_copy.write(saved.learner)
@@ -44,30 +31,20 @@ pub view SendAnswers() {
 
 pub view CollectAnswers() {
   var pasted = ""
-  var outcome = ""
+  var told = ""
   var waiting = Deque<List<File>>()
 
-  fn tell(message: Str) {
-    @outcome = message
-    announce(message)
+  fn tell(outcome: Outcome) {
+    @told = outcome.text(is_stored: saved.are_answers_stored)
+    announce(@told)
   }
 
   action collect_pasted() {
     skip if running
 
-    is_retry = not saved.are_answers_stored
-    contents = sent_copy.read(@pasted) catch problem {
-      return tell("Nothing was added. {problem.message()}")
-    }
-
-    var remarks = await collect(contents, source: "The pasted copy", is_retry)
-    if contents.warning() is some(warning) {
-      remarks.push(Remark { text: warning })
-    } else if saved.are_answers_stored {
-      @pasted = ""
-    }
-
-    tell(outcome_of(remarks))
+    outcome = await collect([:pasted(@pasted)])
+    if saved.are_answers_stored and not outcome.may_lack_answers() { @pasted = "" }
+    tell(outcome)
   }
 
   // It's a task, since a dialog that the file button's own event leads to is declined from the
@@ -76,27 +53,9 @@ pub view CollectAnswers() {
     run while not @waiting.is_empty()
 
     while @waiting.first() is some(files) {
-      await collect_files(copy files)
+      tell(await collect(files.map(file => Input.file(file))))
       _ = @waiting.pop_front()
     }
-  }
-
-  fn collect_files(files: List<File>) {
-    is_retry = not saved.are_answers_stored
-    var remarks = List<Remark>(), warnings = List<Remark>()
-    for file in files {
-      text = await text_in(file)
-      name = Files.name(file)
-      contents = sent_copy.read(text) catch problem {
-        remarks.push(Remark { text: "{name}: {problem.message()}" })
-        continue
-      }
-
-      remarks += await collect(contents, source: "The copy in {name}", is_retry)
-      if contents.warning() is some(warning) { warnings.push(Remark { text: "{name}: {warning}" }) }
-    }
-
-    tell(outcome_of(remarks + warnings))
   }
 
   <section aria-labelledby="collect-heading">
@@ -120,8 +79,30 @@ pub view CollectAnswers() {
         </div>
       </form>
     </uploads.DropZone>
-    if not @outcome.is_empty() { <p id="collected" class="alert">{@outcome}</p> }
+    if not @told.is_empty() { <p id="collected" class="alert">{@told}</p> }
   </section>
+}
+
+type Input = pasted(Text) | file(File)
+
+fn collect(inputs: List<Input>) -> Outcome {
+  var outcome = Outcome(is_retry: not saved.are_answers_stored)
+  for input in inputs {
+    (source, text) = match input {
+      :pasted(text) => (Source.pasted, text)
+      :file(file) => (Source.file(Files.name(file)), await text_in(file))
+    }
+
+    contents = sent_copy.read(text) catch problem {
+      outcome.add_refusal(source, problem)
+      continue
+    }
+
+    for receipt in await receive(contents, source) { outcome.add_fate(receipt.name, receipt.fate) }
+    outcome.add_any_warning(source, contents)
+  }
+
+  outcome
 }
 
 // A file that can't be read has no answers in it.
@@ -131,59 +112,65 @@ fn text_in(file: File) -> Text {
   sent_copy.salvage(bytes) else ""
 }
 
-// Returns a remark for each copy in the text. In a retry after a save that failed, the page may
-// have their answers already.
-fn collect(contents: Contents, source: Str, is_retry: Bool) -> List<Remark> {
-  var sentences = List<Text?>()
+// What became of a copy from the learner with this id, and what the outcome calls them.
+data Receipt { id: Int, name: Text, fate: Fate }
+
+fn receive(contents: Contents, source: Source) -> List<Receipt> {
+  var receipts = List<Receipt>()
   for found in contents.copies {
     if contents.has_corrected(found) {
-      sentences.push(none)
+      receipts.push(Receipt { id: found.learner.id, name: found.learner.name, fate: :passed_over })
     } else {
-      sentences.push(await take_in(found, contents, source, is_retry))
+      receipts.push(await take_in(found, contents, source))
     }
   }
 
   // A passed-over copy's learner is only looked up now, since a later copy may have listed them.
-  List.filled_by(sentences.size, at => match sentences[at] {
-    some(text) => Remark { text, needs_storage: true }
-    none => Remark {
-      text: "Passed over a quoted copy from {listed_name(contents.copies[at].learner)}.",
-    }
-  })
+  for edit it in receipts {
+    if it.fate == :passed_over { it.name = listed_name(it.id, sent_as: it.name) }
+  }
+
+  receipts
 }
 
 // They may be listed under another name than their copy's, which may be someone else's. They're
 // not listed at all if another tab has deleted them while a dialog was open.
-fn listed_name(sent: Learner) -> Text {
-  saved.learners.first_where(it => it.id == sent.id)?.name else sent.name
+fn listed_name(id: Int, sent_as: Str) -> Text {
+  saved.learners.first_where(it => it.id == id)?.name else sent_as
 }
 
-fn take_in(found: SentCopy, contents: Contents, source: Str, is_retry: Bool) -> Text {
+fn take_in(found: SentCopy, contents: Contents, source: Source) -> Receipt {
   // A copy gets no chance to replace one that has corrected it.
   proved require not any other in contents.copies { sent_copy.corrects(other, found) }
 
   sent = found.learner
-  outcome = saved.merge_learner(sent)
-  name = listed_name(sent)
-  answers = sent.answers.size.with_noun("answer", "answers")
-  match outcome {
-    :added => "Added {name}, with {answers}."
-    :updated => "Updated {name}."
-    :unchanged if is_retry => "Saved the answers from {name}."
-    :unchanged => "There’s nothing new from {name}."
-    :conflicting => {
-      is_one_of_several = contents.copies_from(sent.id) > 1
-      place = if is_one_of_several { " begins at line {found.first_line}," } else { "" }
-      is_wanted = await dialog.confirm(
-        "Replace the answers from {name}?",
-        detail: "{source} has {answers},{place} and disagrees with the one that’s here. That happens if an answer was undone in between. Only one can be kept, so choose the one that was sent last.",
-        accept: "Replace",
-        decline: "Keep what’s here",
-        is_destructive: true,
-      )
-      if not is_wanted { return "Kept the answers from {name} that were here." }
+  merge = saved.merge_learner(sent)
+  name = listed_name(sent.id, sent_as: sent.name)
+  fate: Fate = match merge {
+    :added => :added(sent.answers.size)
+    :updated => :updated
+    :unchanged => :unchanged
+    :conflicting => if await confirm_replacing(name, found, contents, source) {
       saved.replace_answers(sent)
-      "Replaced the answers from {name}."
+      :replaced
+    } else {
+      :kept
     }
   }
+
+  Receipt { id: sent.id, name, fate }
+}
+
+fn confirm_replacing(name: Str, found: SentCopy, contents: Contents, source: Source) -> Bool {
+  subject = if source is :file(file_name) { "The copy in {file_name}" } else { "The pasted copy" }
+  answers = found.learner.answers.size.with_noun("answer", "answers")
+  is_one_of_several = contents.copies_from(found.learner.id) > 1
+  place = if is_one_of_several { " begins at line {found.first_line}," } else { "" }
+  await dialog.confirm(
+    "Replace the answers from {name}?",
+    detail: "{subject} has {answers},{place} and disagrees with the one that’s here. That happens if an answer was undone in between. Only one can be kept, so choose the one that was sent last.",
+    accept: "Replace",
+    decline: "Keep what’s here",
+    is_destructive: true,
+  )
 }

@@ -1,6 +1,7 @@
 import json
 import test_tabs { BrowserTab, css, open_tab }
 import ../helpers { heard, open_with, text_of }
+import ../rules/roster
 
 with test_tabs
 
