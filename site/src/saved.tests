@@ -1,7 +1,8 @@
 import test_tabs { BrowserTab, css, open_tab }
-import ./helpers { answers_are_final, asked, heard, open_with, text_of }
+import ./helpers {
+  answers_are_final, asked, follow, heard, left_behind, link_for, open_with, text_of,
+}
 import ./parts/asking { out_of_date }
-import ./rules/table_link
 
 with test_tabs
 
@@ -81,32 +82,20 @@ test "whatever two tabs do, each learner has just the answers that they gave" (s
 test "a tab that's behind answers for the learner that it shows, and loses nobody's answers" {
   other = open_with("prefix: not, negative\npostfix: squared")
   helpers.add_learner(other, "Ada")
-  before = other.stored(:local, "learners")
-  helpers.add_learner(other, "Ben")
-  from_ben = give(other, :two) else panic("Ben has a question")
-  after = other.stored(:local, "learners")
+  var from_ben = ""
+  behind = left_behind(other, "/", () => {
+    helpers.add_learner(other, "Ben")
+    from_ben = give(other, :two) else panic("Ben has a question")
+  })
 
-  behind = open_tab("/", browser: "frozen")
-  behind.store(:local, "table", other.stored(:local, "table"))
-  behind.store(:local, "learners", before)
-  behind.store(:local, "learners", after, is_heard: false)
   from_ada = give(behind, :one) else panic("Ada has a question")
   expect answer_lines(behind, "Ada") == [from_ada] and answer_lines(behind, "Ben") == [from_ben]
-}
-
-// A tab that last heard from `other` before `change`, and shows `screen`.
-fn left_behind(other: BrowserTab, screen: Str, change: fn()) -> BrowserTab {
-  behind = open_tab("/?screen={screen}", browser: "frozen")
-  for key in ["table", "learners"] { behind.store(:local, key, other.stored(:local, key)) }
-  change()
-  behind.store(:local, "learners", other.stored(:local, "learners"), is_heard: false)
-  behind
 }
 
 test "a tab that's behind can't drill a question whose first answer has been taken back" {
   other = open_with("prefix: not\npostfix: squared")
   other.press("2")
-  behind = left_behind(other, "drill", () => other.press("u"))
+  behind = left_behind(other, "/?screen=drill", () => other.press("u"))
   behind.press("1")
   expect behind.stored(:local, "learners") == other.stored(:local, "learners")
   expect heard(behind) == "{out_of_date} Nothing left to drill."
@@ -115,7 +104,7 @@ test "a tab that's behind can't drill a question whose first answer has been tak
 test "a tab that's behind can't give a second first answer" {
   other = open_with("prefix: not\npostfix: squared")
   helpers.add_learner(other, "Ada")
-  behind = left_behind(other, "questions", () => other.press("2"))
+  behind = left_behind(other, "/?screen=questions", () => other.press("2"))
   behind.press("1")
   expect behind.stored(:local, "learners") == other.stored(:local, "learners")
   expect heard(behind) == "{out_of_date} That’s every question."
@@ -124,7 +113,7 @@ test "a tab that's behind can't give a second first answer" {
 test "a tab that's behind can't undo an answer that another has shown at Ranking" {
   other = open_with("prefix: not\npostfix: squared")
   other.press("2")
-  behind = left_behind(other, "questions", () => other.click("Ranking"))
+  behind = left_behind(other, "/?screen=questions", () => other.click("Ranking"))
   behind.press("u")
   expect behind.stored(:local, "learners") == other.stored(:local, "learners")
   expect heard(behind) == answers_are_final
@@ -145,7 +134,7 @@ test "answers that were saved before any could be final still open, and can be u
 test "a tab that's behind can't take a learner past the stop of a round that has resumed" {
   other = open_with("left: times\nleft: plus\nask: plus")
   other.press("1")
-  behind = left_behind(other, "questions", () => other.press("u"))
+  behind = left_behind(other, "/?screen=questions", () => other.press("u"))
   behind.click("Keep going")
   expect heard(behind).starts_with("Short round: question 1 of 1.")
   behind.press("1")
@@ -197,8 +186,7 @@ test "whatever two tabs do, each learner gets the round, and then its stop" (mov
       :revise(is_longer) => {
         round = if is_longer { ["a y end", "b y end"] } else { ["a y end"] }
         text = if is_longer { "{four_questions}\nask: b, end" } else { four_questions }
-        tab.visit("/#table={table_link.pack(text)}")
-        tab.click("Start the questions")
+        follow(tab, link_for(text))
       }
       :switch_to(next) => {
         switch_to(tab, next.name)
@@ -228,8 +216,7 @@ test "what the browser had no room for is still there on coming back to the tab"
   tab = open_with("left: plus")
   tab.press("1")
   tab.set_storage_full(true)
-  tab.visit("/#table={table_link.pack(four_questions)}")
-  tab.click("Start the questions")
+  follow(tab, link_for(four_questions))
   tab.press("1")
   tab.hide()
   tab.show()

@@ -1,6 +1,5 @@
 import test_tabs { BrowserTab, css, open_tab }
-import ../helpers { add_learner, asked, heard, open_with, text_of }
-import ../rules/table_link
+import ../helpers { add_learner, asked, follow, heard, left_behind, link_for, open_with, text_of }
 
 data FakeVoice {}
 
@@ -100,8 +99,8 @@ fn act_in(other: BrowserTab, act: Elsewhere, step: Int) {
     :switch_learner => other.click(css(".roster button", text: "Switch"))
     :revise_table => {
       revisions: List<Text> = ["{three_questions}\nask: b, end", "postfix: end\nprefix: a, c"]
-      other.visit("/#table={table_link.pack(revisions[step % 2])}")
-      for target in ["Start the questions", "Learners"] { other.click(target) }
+      follow(other, link_for(revisions[step % 2]))
+      other.click("Learners")
     }
     :rename => {
       other.type(css("#rename"), "Name {step}")
@@ -156,10 +155,9 @@ test "a tab announces each change to its question once, when it's showing, and n
 }
 
 test "a tab that missed a change while it was frozen announces it on coming back" with test_tabs {
-  (tab, other) = (open_tab("/"), open_tab("/", browser: "elsewhere"))
-  other.press("1")
+  other = open_tab("/")
+  tab = left_behind(other, "/", () => other.press("1"))
   tab.hide()
-  tab.store(:local, "learners", other.stored(:local, "learners"), is_heard: false)
   tab.show()
   on_return = heard(tab)
   tab.press("r")

@@ -1,6 +1,7 @@
 import test_tabs { BrowserTab, css, open_tab, wait }
 import ../helpers {
-  add_learner, answer_survey, answers_are_final, asked, heard, open_with, text_of, type_reply,
+  add_learner, answer_survey, answers_are_final, asked, heard, left_behind, open_with, text_of,
+  type_reply,
 }
 
 with test_tabs
@@ -79,17 +80,13 @@ test "a double click on an answer doesn't skip its feedback" {
 test "a tab that hasn't heard of an answer in the drill can't take it back" {
   drilling = open_tab("/", browser: "elsewhere")
   drilling.press("3")
-  before = drilling.stored(:local, "learners")
-  drilling.click("Drill")
-  drilling.press("1")
-  after = drilling.stored(:local, "learners")
+  frozen = left_behind(drilling, "/", () => {
+    drilling.click("Drill")
+    drilling.press("1")
+  })
 
-  // A tab that's frozen misses what the others save.
-  frozen = open_tab("/")
-  frozen.store(:local, "learners", before)
-  frozen.store(:local, "learners", after, is_heard: false)
   frozen.press("u")
-  expect frozen.stored(:local, "learners") == after
+  expect frozen.stored(:local, "learners") == drilling.stored(:local, "learners")
   expect heard(frozen) == answers_are_final
 }
 

@@ -1,11 +1,10 @@
 import json
 import test_tabs { BrowserTab, css, open_tab }
-import ../helpers { heard, open_with, text_of }
+import ../helpers { add_pasted, heard, is_asking, open_with, pair_rows, paste_field, text_of }
 import ../rules/roster
 
 with test_tabs
 
-const field = "Paste one learner’s answers, or several"
 const from_ada = "Answers from: Ada\nLearner number: 7\nnegative y power z: negative y\n"
 const cut_short = "not y and z: y an"
 
@@ -19,8 +18,7 @@ test "answers go from a learner's browser to a designer's" {
   expect text.lines().size == 5 and learner.downloads().map(file => file.text()) == [text]
 
   designer = open_tab("/?screen=learners", browser: "designer")
-  designer.type(field, text)
-  designer.click("Add these answers")
+  add_pasted(designer, text)
   expect designer.texts(css(".roster b")) == ["Learner 1", "Learner 1 (2)"]
   expect designer.texts(css(".roster small"))
     == ["0 of 35 questions answered", "3 of 35 questions answered"]
@@ -30,8 +28,7 @@ test "a learner who sends their answers twice counts once, and an old copy takes
   tab = open_tab("/?screen=learners")
   var outcomes = List<Text>()
   for text in ["{from_ada}", "{from_ada}", "{from_ada}not y and z: y and z", "{from_ada}"] {
-    tab.type(field, text)
-    tab.click("Add these answers")
+    add_pasted(tab, text)
     outcomes.push(heard(tab))
   }
 
@@ -43,10 +40,9 @@ test "a learner who sends their answers twice counts once, and an old copy takes
 
 test "damaged text adds nobody, and stays in the field" {
   tab = open_tab("/?screen=learners")
-  tab.type(field, "{from_ada}{cut_short}")
-  tab.click("Add these answers")
+  add_pasted(tab, "{from_ada}{cut_short}")
   expect text_of(tab, "#collected") == "Nothing was added. Line 4 isn’t an answer."
-  expect tab.count(css(".roster li")) == 1 and tab.value(field) == "{from_ada}{cut_short}"
+  expect tab.count(css(".roster li")) == 1 and tab.value(paste_field) == "{from_ada}{cut_short}"
 }
 
 test "answers are opened from a file, and another kind of file is refused" {
@@ -61,8 +57,7 @@ test "answers are opened from a file, and another kind of file is refused" {
 
 test "every learner in one paste is added, with their own answers" {
   tab = open_tab("/?screen=learners")
-  tab.type(field, "Answers from: Ben\nLearner number: 9223372036854775807\n{from_ada}")
-  tab.click("Add these answers")
+  add_pasted(tab, "Answers from: Ben\nLearner number: 9223372036854775807\n{from_ada}")
   expect heard(tab) == "Added Ben, with 0 answers. Added Ada, with 1 answer."
   tab.reload()
   expect tab.texts(css(".roster b")) == ["Learner 1", "Ben", "Ada"]
@@ -77,10 +72,7 @@ test "of two copies that disagree, the designer chooses which is kept" {
   )
 
   tab = open_tab("/?screen=learners")
-  for text in [corrected, "{from_ada}"] {
-    tab.type(field, text)
-    tab.click("Add these answers")
-  }
+  for text in [corrected, "{from_ada}"] { add_pasted(tab, text) }
 
   expect tab.is_visible("Replace the answers from Ada?")
   tab.click(choice)
@@ -92,8 +84,7 @@ test "of two copies that disagree, the designer chooses which is kept" {
 test "a newer copy can be used even if it's the shorter" {
   tab = open_tab("/?screen=learners")
   corrected = from_ada.replace(": negative y", ": y power z")
-  tab.type(field, "{from_ada}not y and z: y and z\n{corrected}")
-  tab.click("Add these answers")
+  add_pasted(tab, "{from_ada}not y and z: y and z\n{corrected}")
   tab.click("Replace")
   expect heard(tab) == "Added Ada, with 2 answers. Replaced the answers from Ada."
   expect tab.texts(css(".roster small"))[1] == "1 of 35 questions answered"
@@ -101,8 +92,7 @@ test "a newer copy can be used even if it's the shorter" {
 
 test "someone who hasn't renamed themselves isn't announced as the designer's own learner" {
   tab = open_tab("/?screen=learners")
-  tab.type(field, from_ada.replace("Ada", "Learner 1"))
-  tab.click("Add these answers")
+  add_pasted(tab, from_ada.replace("Ada", "Learner 1"))
   expect heard(tab) == "Added Learner 1 (2), with 1 answer."
 }
 
@@ -125,11 +115,10 @@ test "each message about a copy names its sender's row, and no other" (sendings:
       :default_name => "Learner 1"
     }
 
-    tab.paste(field, copy_with(name, Int(sender), picks.first_items(if is_whole { 2 } else { 1 })))
-    tab.click("Add these answers")
+    add_pasted(tab, copy_with(name, Int(sender), picks.first_items(if is_whole { 2 } else { 1 })))
     if not rows.has(sender) { rows.push(sender) }
     listed = tab.texts(css(".roster b"))[1 + (rows.find(sender) else panic("it was just added"))]
-    if tab.count(css("dialog[open]")) > 0 {
+    if is_asking(tab) {
       expect tab.is_visible("Replace the answers from {listed}?")
       tab.click(if is_whole { "Replace" } else { "Keep what’s here" })
     }
@@ -141,8 +130,7 @@ test "each message about a copy names its sender's row, and no other" (sendings:
 test "every file is read, past a bad one, and each conflict needs its own yes" {
   tab = open_tab("/?screen=learners")
   from_ben = from_ada.replace("Ada", "Ben").replace("7", "8")
-  tab.type(field, from_ada + from_ben)
-  tab.click("Add these answers")
+  add_pasted(tab, from_ada + from_ben)
   tab.add_file("ada.txt", "text/plain", from_ada.replace(": negative y", ": y power z").bytes)
   tab.add_file("note.txt", "text/plain", "{from_ben}{cut_short}".bytes)
   tab.add_file("ben.txt", "text/plain", from_ben.replace(": negative y", ": y power z").bytes)
@@ -167,12 +155,11 @@ test "a sent copy doesn't bring a final answer back within reach of Undo" {
   )
 
   tab = open_tab("/?screen=learners")
-  tab.type(field, from_ada)
-  for target in ["Add these answers", "Switch to Ada", "Ranking", "Questions"] { tab.click(target) }
+  add_pasted(tab, from_ada)
+  for target in ["Switch to Ada", "Ranking", "Questions"] { tab.click(target) }
   tab.press("3")
   tab.click("Learners")
-  tab.type(field, sent)
-  tab.click("Add these answers")
+  add_pasted(tab, sent)
   if tab.is_visible("Replace") { tab.click("Replace") }
   tab.click("Questions")
   for _ in 0..3 { tab.press("u") }
@@ -193,16 +180,16 @@ test "answers that the browser has no room for aren't called added, and stay in 
   tab = open_with("left: times\nleft: plus")
   tab.click("Learners")
   tab.set_storage_full(true)
-  tab.type(field, text)
+  tab.type(paste_field, text)
   for _ in 0..2 {
     tab.click("Add these answers")
     expect heard(tab).starts_with(not_saved) and text_of(tab, "#collected") == heard(tab)
-    expect tab.value(field) == text
+    expect tab.value(paste_field) == text
   }
 
   tab.set_storage_full(false)
   tab.click("Add these answers")
-  expect heard(tab) == "Saved the answers from Ada." and tab.value(field) == ""
+  expect heard(tab) == "Saved the answers from Ada." and tab.value(paste_field) == ""
   tab.reload()
   expect tab.texts(css(".roster b")) == ["Learner 1", "Ada"]
   expect tab.texts(css(".roster small"))[1] == "3 of 4 questions answered"
@@ -233,11 +220,10 @@ test "sent answers are reported as taken in just if the browser has them" (deliv
       tab.add_file("{at}.txt", "text/plain", text.bytes)
       tab.type(css("input[type=file]"), "{at}.txt")
     } else {
-      tab.paste(field, text)
-      tab.click("Add these answers")
+      add_pasted(tab, text)
     }
 
-    is_asked = tab.count(css("dialog[open]")) > 0
+    is_asked = is_asking(tab)
     if is_asked {
       tab.click(if delivery.replaces { "Replace" } else { "Keep what’s here" })
     }
@@ -245,10 +231,10 @@ test "sent answers are reported as taken in just if the browser has them" (deliv
     is_refused = heard(tab).starts_with(not_saved)
     expect text_of(tab, "#collected") == heard(tab) and (is_full or not is_refused)
     if not delivery.is_file {
-      expect tab.value(field) == if is_refused { text } else { "" }
+      expect tab.value(paste_field) == if is_refused { text } else { "" }
     }
 
-    tab.type(field, "")
+    tab.type(paste_field, "")
     if is_refused { continue }
 
     stored = json.try_decode<roster.Roster>(tab.stored(:local, "learners") else "")
@@ -262,10 +248,7 @@ test "sent answers are reported as taken in just if the browser has them" (deliv
 
 test "a replacement is stored even if another tab deletes its learner while the dialog is open" {
   (other, tab) = (open_tab("/?screen=learners"), open_tab("/?screen=learners"))
-  for picks in [[true], [false]] {
-    tab.type(field, copy_with("Ada", 7, picks))
-    tab.click("Add these answers")
-  }
+  for picks in [[true], [false]] { add_pasted(tab, copy_with("Ada", 7, picks)) }
 
   for target in ["Delete Ada", "Delete"] { other.click(target) }
   tab.click("Replace")
@@ -287,7 +270,7 @@ test "each file that's opened in turn can replace the last" {
 
 test "the field says that a whole mail can be pasted" {
   tab = open_tab("/?screen=learners")
-  hint = text_of(tab, "#{tab.attribute(field, "aria-describedby") else "none"}")
+  hint = text_of(tab, "#{tab.attribute(paste_field, "aria-describedby") else "none"}")
   expect hint == "You can paste a whole mail, or several." and tab.is_visible(hint)
 }
 
@@ -310,21 +293,11 @@ const signed_mail = adas_copy + """
   Sent from my phone
   """
 
-fn add_pasted(tab: BrowserTab, text: Str) {
-  tab.paste(field, text)
-  tab.click("Add these answers")
-}
-
-fn pair_rows(tab: BrowserTab) -> List<Text> {
-  tab.click("Surprises")
-  tab.texts(css("tbody td")).chunks(4).list().map(row => row.join(" "))
-}
-
 test "a whole mail adds its answers, and none of its own text is kept" {
   tab = open_tab("/?screen=learners")
   add_pasted(tab, each(short_mail, signed_mail))
   expect heard(tab) == "Added Ada, with 2 answers." and text_of(tab, "#collected") == heard(tab)
-  expect tab.value(field) == ""
+  expect tab.value(paste_field) == ""
   stored = tab.stored(:local, "learners") else panic("Ada was added")
   expect not ["Hello", "Thanks", "Viele", "Room", "phone"].any(word => stored.contains(word))
   tab.reload()
@@ -415,7 +388,7 @@ test "a mail with no answers is refused, and stays in the field" {
   tab = open_tab("/?screen=learners")
   add_pasted(tab, text)
   expect heard(tab).starts_with("Nothing was added. There are no answers in that.")
-  expect tab.value(field) == text and tab.count(css(".roster li")) == 1
+  expect tab.value(paste_field) == text and tab.count(css(".roster li")) == 1
 }
 
 const quoted_printable_mail = """
@@ -470,13 +443,13 @@ test "a wrapped answer or a run-together copy is warned of, and stays in the fie
   tab = open_tab("/?screen=learners")
   add_pasted(tab, "{adas_copy}{after}")
   expect heard(tab) == "Added Ada, with 2 answers. {warning}"
-  expect text_of(tab, "#collected") == heard(tab) and tab.value(field) == "{adas_copy}{after}"
+  expect text_of(tab, "#collected") == heard(tab) and tab.value(paste_field) == "{adas_copy}{after}"
 }
 
 test "a line with just a colon or just a y isn't warned of" {
   tab = open_tab("/?screen=learners")
   add_pasted(tab, "{adas_copy}gracias y saludos\nRoom: 12\nSubject: Re: operators")
-  expect heard(tab) == "Added Ada, with 2 answers." and tab.value(field) == ""
+  expect heard(tab) == "Added Ada, with 2 answers." and tab.value(paste_field) == ""
 }
 
 // Adds the text as a paste, or as a file that has another after it.
@@ -505,7 +478,7 @@ test "whatever becomes of a mail's answers, the outcome ends with its doubtful l
   if not choice.is_empty() { tab.click(choice) }
   source = if is_file { "a.txt: " } else { "" }
   expect heard(tab).ends_with(". {source}Line 2 {not_added} There are 2 such lines.")
-  expect text_of(tab, "#collected") == heard(tab) and (is_file or tab.value(field) == text)
+  expect text_of(tab, "#collected") == heard(tab) and (is_file or tab.value(paste_field) == text)
 }
 
 const correction = adas_copy.replace(": x plus y", ": y times z")
@@ -516,15 +489,14 @@ fn quoted(text: Str, mark: Str = "> ") -> Text {
   text.lines().map(line => "{mark}{line}\n").join("")
 }
 
-fn is_asking(tab: BrowserTab) -> Bool { tab.count(css("dialog[open]")) > 0 }
-
 test "a correction that quotes the earlier copy is asked about once, and kept" {
   tab = open_tab("/?screen=learners")
   add_pasted(tab, adas_copy)
   add_pasted(tab, "Sorry, use this one.\n{correction}\nOn Friday, Ada wrote:\n{quoted(adas_copy)}")
   tab.click("Replace")
   expect not is_asking(tab)
-  expect heard(tab) == "Replaced the answers from Ada. {passed_over}" and tab.value(field) == ""
+  expect heard(tab) == "Replaced the answers from Ada. {passed_over}"
+    and tab.value(paste_field) == ""
   expect pair_rows(tab).has(agreed)
 }
 
@@ -607,7 +579,7 @@ test "a thread's copies are taken in turn, but for those that a less quoted one 
   }
 
   expect not is_asking(tab)
-  expect heard(tab) == sentences.join(" ") and tab.value(field) == ""
+  expect heard(tab) == sentences.join(" ") and tab.value(paste_field) == ""
   stored = json.decode<roster.Roster>(tab.stored(:local, "learners") else "")
   for learner in stored.learners[1..] {
     expect sent_copy.write(learner)
@@ -660,7 +632,7 @@ test "a replacement that isn't stored still says what was passed over" {
   tab.click("Replace")
   expect heard(tab)
     == "{not_saved} They only count until the page is closed. {passed_over} Line 9 {not_added}"
-  expect tab.value(field) == text
+  expect tab.value(paste_field) == text
 }
 
 test "a copy needs its first line and a number, but not a name" {

@@ -1,14 +1,15 @@
 import json
 import test_tabs { BrowserTab, css, open_tab, wait }
-import ../helpers { answer_survey, asked, open_with, text_of }
+import ../helpers {
+  add_pasted, answer_survey, asked, follow, left_behind, link_for, open_with, save_table, text_of,
+}
 
 with test_tabs
 
 // The part of a designer's link that follows the site's address.
 fn link_to(source: Str) -> Text {
   designer = open_tab("/?screen=table", browser: "designer")
-  designer.type(css("#table-text"), source)
-  designer.click("Save table")
+  save_table(designer, source)
   designer.click("Copy the link for learners")
   "/#{(designer.copied() else "").cut('#').1 else ""}"
 }
@@ -40,11 +41,6 @@ test "a damaged link says so" {
   expect text_of(tab, "h1") == "That link is damaged"
   tab.click("Go on without it")
   expect text_of(tab, "h2") == "Question 1 of 35"
-}
-
-fn follow(tab: BrowserTab, link: Str) {
-  tab.visit(link)
-  tab.click("Start the questions")
 }
 
 fn copied_lines(tab: BrowserTab) -> List<Text> {
@@ -91,18 +87,17 @@ test "a link adds no learner for someone who has no answers" {
 
 test "a tab that hasn't heard of a learner's answers still starts them afresh" {
   other = open_tab("/", browser: "elsewhere")
-  other.press("1")
-  behind = open_tab(link_to(Preset.c.text))
-  behind.store(:local, "learners", other.stored(:local, "learners"), is_heard: false)
+  behind = left_behind(other, link_to(Preset.c.text), () => other.press("1"))
   behind.click("Start the questions")
   expect text_of(behind, ".who") == "C · Learner 1 (2)"
 }
 
 test "a tab that hasn't heard of the saved table still compares the link with it" {
-  behind = open_with("language: One\nleft: plus")
-  behind.press("1")
-  behind.visit(link_to("language: One\nright: plus"))
-  behind.store(:local, "table", `"language: Two\nleft: plus"`, is_heard: false)
+  other = open_with("language: One\nleft: plus")
+  other.press("1")
+  other.click("Table")
+  link = link_to("language: One\nright: plus")
+  behind = left_behind(other, link, () => save_table(other, "language: Two\nleft: plus"))
   behind.click("Start the questions")
   expect text_of(behind, ".who") == "One · Learner 1 (2)"
 }
@@ -138,7 +133,7 @@ test "links never mix up two languages' answers, or lose any" (changes: Changes)
 
     match change {
       :follow(other, is_revised) => {
-        tab.visit("/#table={table_link.pack(source_of(other, is_revised))}")
+        tab.visit(link_for(source_of(other, is_revised)))
         is_afresh = other != language and not copies[current].is_empty()
         expect tab.screen().contains("afresh") == is_afresh
         tab.click("Start the questions")
@@ -150,8 +145,7 @@ test "links never mix up two languages' answers, or lose any" (changes: Changes)
       }
       :save(other) => {
         tab.click("Table")
-        tab.type(css("#table-text"), source_of(other, false))
-        tab.click("Save table")
+        save_table(tab, source_of(other, false))
         language = other
       }
       :switch_to_first => {
@@ -178,14 +172,13 @@ test "links never mix up two languages' answers, or lose any" (changes: Changes)
 test "a table, link or copy whose underscores were never checked still opens" {
   source = "language: Old\nprefix: x_or\npostfix: bit_and, bit and"
   learner = open_tab("/", browser: "learner")
-  follow(learner, "/#table={table_link.pack(source)}")
+  follow(learner, link_for(source))
   answer_survey(learner, [])
   learner.click("Learners")
 
   designer = open_with(source)
   designer.click("Learners")
-  designer.type(css("#mails"), copied_lines(learner).join("\n"))
-  designer.click("Add these answers")
+  add_pasted(designer, copied_lines(learner).join("\n"))
   expect designer.texts(css(".roster small"))[1] == "2 of 2 questions answered"
   for target in ["Table", "Save table"] { designer.click(target) }
   expect text_of(designer, "#table-problem").starts_with("Line 2: rename “x_or”")
@@ -230,7 +223,7 @@ test "whatever an offer says beyond its length is heard at its button, even as t
   sources: List<Text> = [Preset.sprout.text, source_of(:c, false), source_of(:sharp, false)]
   tab = open_with(sources[each(0..sources.size)])
   if each(false, true) { tab.press("1") }
-  tab.visit("/#table={table_link.pack(source_of(:c, each(false, true)))}")
+  tab.visit(link_for(source_of(:c, each(false, true))))
   tab.press("tab")
   for from_another_tab in sources {
     expect tab.is_focused("Start the questions")

@@ -1,6 +1,9 @@
 import json
 import test_tabs { BrowserTab, css, open_tab }
-import ../helpers { add_learner, answer_survey, asked, heard, open_with, text_of, three_levels }
+import ../helpers {
+  add_learner, add_pasted, answer_survey, asked, heard, open_with, pair_rows, save_table, text_of,
+  three_levels,
+}
 import ../rules/presets { Preset }
 
 with test_tabs
@@ -36,7 +39,7 @@ test "the report lists the pairs that surprised most, with every count" {
   ]
   expect (tab.attribute(css("li:first-child .surprised"), "style") else "").contains("66%")
   expect (tab.attribute(css("li:last-child .unsure"), "style") else "").contains("33%")
-  expect tab.texts(css("tbody td")).chunks(4).list().map(row => row.join(" ")) == [
+  expect pair_rows(tab) == [
     "“squared” goes before “not” 2 0 1",
     "“negative” goes before “squared” 1 1 1",
     "“squared” goes before “await” 0 1 2",
@@ -89,18 +92,12 @@ test "every pair that's been asked can be reached, even one that nobody was sure
   expect rows.sorted() == before.flat_map(a => after.map(b => "“{a}” goes before “{b}” 0 1 0"))
 }
 
-fn rows_of(tab: BrowserTab) -> List<Text> {
-  tab.click("Surprises")
-  tab.texts(css("tbody td")).chunks(4).list().map(row => row.join(" "))
-}
-
 // Ada wasn't sure one way round, and missed a run of "plus" last. `between` is her other answers.
 fn open_with_ada(between: [Text]) -> BrowserTab {
   tab = open_with("left: times\nleft: plus")
   tab.click("Learners")
   header = "Answers from: Ada\nLearner number: 7\nx plus y times z: not sure"
-  tab.type(css("#mails"), "{header}\n{between.join("\n")}\nx plus y plus z: y plus z")
-  tab.click("Add these answers")
+  add_pasted(tab, "{header}\n{between.join("\n")}\nx plus y plus z: y plus z")
   tab
 }
 
@@ -109,7 +106,7 @@ const slip = "x times y plus z: y plus z"
 
 test "a sent answer that came after its pair's drill is left out of the report, and only of that" {
   tab = open_with_ada([drilled, slip])
-  expect rows_of(tab)
+  expect pair_rows(tab)
     == ["a run of “plus” goes left to right 1 0 0", "“times” goes before “plus” 0 1 0"]
   expect text_of(tab, ".surprises h3") == "In the table, a run of “plus” goes left to right."
   tab.click("Learners")
@@ -120,7 +117,7 @@ test "a sent answer that came after its pair's drill is left out of the report, 
 }
 
 test "the same answer counts if it came before the drill" {
-  expect rows_of(open_with_ada([slip, drilled])).has("“times” goes before “plus” 1 0 0")
+  expect pair_rows(open_with_ada([slip, drilled])).has("“times” goes before “plus” 1 0 0")
 }
 
 test "a slip after the drill isn't among what a surprised learner expected" {
@@ -143,15 +140,11 @@ test "a slip after the drill isn't among what a surprised learner expected" {
     == "Surprised 1 of 1 learner asked.\n{expected[0]}"
 }
 
-fn round_rows(tab: BrowserTab) -> List<Text> {
-  tab.texts(css("#round tbody td")).chunks(4).list().map(row => row.join(" "))
-}
-
 test "the round's pairs are listed before anybody has answered, and only if there's a round" {
   tab = open_with(three_levels)
   tab.click("Surprises")
   expect text_of(tab, "#finished") == "0 learners have finished the round."
-  expect round_rows(tab)
+  expect pair_rows(tab, within: "#round")
     == ["“times” goes before “plus” 0 0 0", "“plus” goes before “equals” 0 0 0"]
   expect tab.is_visible("Nobody has answered a question about this table yet.")
   tab.store(:local, "table", `"left: times"`)
@@ -174,8 +167,7 @@ const ada_and_ben = """
 fn open_with_ada_and_ben(table: Str) -> BrowserTab {
   tab = open_with(table)
   tab.click("Learners")
-  tab.type(css("#mails"), ada_and_ben)
-  tab.click("Add these answers")
+  add_pasted(tab, ada_and_ben)
   tab
 }
 
@@ -186,7 +178,7 @@ test "the round has its own counts, which follow the table, and can be copied" {
   tab.click("Surprises")
   (times, equals) = ("“times” goes before “plus”", "“plus” goes before “equals”")
   expect text_of(tab, "#finished") == "1 learner has finished the round."
-  expect round_rows(tab) == ["{times} 1 0 1", "{equals} 0 1 0"]
+  expect pair_rows(tab, within: "#round") == ["{times} 1 0 1", "{equals} 0 1 0"]
   expect tab.texts(css(".surprises h3"))
     == ["In the table, “minus” goes before “equals”.", "In the table, {times}."]
   tab.click("Copy the short round as text")
@@ -203,10 +195,10 @@ test "the round has its own counts, which follow the table, and can be copied" {
     """
 
   tab.click("Table")
-  tab.type(css("#table-text"), "{three_levels}\nask: plus")
-  for target in ["Save table", "Surprises"] { tab.click(target) }
+  save_table(tab, "{three_levels}\nask: plus")
+  tab.click("Surprises")
   expect text_of(tab, "#finished") == "0 learners have finished the round."
-  expect round_rows(tab)
+  expect pair_rows(tab, within: "#round")
     == ["{times} 1 0 1", "a run of “plus” goes left to right 0 0 0", "{equals} 0 1 0"]
 }
 
@@ -247,8 +239,8 @@ test "a long list's size control keeps the focus at every size, even once the li
   answers = prefixes.map(name => "{name} y one: not sure\n{name} y two: not sure\n").join("")
   tab = open_with(table_with(prefixes))
   tab.click("Learners")
-  tab.type(css("#mails"), "Answers from: Ada\nLearner number: 7\n{answers}")
-  for target in ["Add these answers", "Surprises"] { tab.click(target) }
+  add_pasted(tab, "Answers from: Ada\nLearner number: 7\n{answers}")
+  tab.click("Surprises")
   control = css("{list} > :not(.card) select")
   sizes = tab.texts(css("{list} > :not(.card) option"))
   expect sizes.size > 1

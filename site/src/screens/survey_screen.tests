@@ -1,10 +1,9 @@
 import json
 import test_tabs { BrowserTab, css, open_tab, wait }
 import ../helpers {
-  add_learner, answer_survey, answers_are_final, asked, heard, open_with, sprout_round, text_of,
-  type_reply,
+  add_learner, answer_survey, answers_are_final, asked, follow, heard, link_for, open_with,
+  sprout_round, text_of, type_reply,
 }
-import ../rules/table_link
 
 with test_tabs
 
@@ -273,8 +272,7 @@ test "Keep going outlasts a reload, but not a round that Undo or a revised table
   for target in ["Learners", "Switch to Learner 1", "Questions"] { tab.click(target) }
   expect text_of(tab, "h2") == "Question 10 of 35"
 
-  tab.visit("/#table={table_link.pack("{sprout_round}\nask: and, equals")}")
-  tab.click("Start the questions")
+  follow(tab, link_for("{sprout_round}\nask: and, equals"))
   expect text_of(tab, "h2") == "Short round: question 10 of 11"
   for _ in 0..2 { tab.press("1") }
   expect text_of(tab, "h2") == stop and text_of(tab, "#left") == "24 questions left"

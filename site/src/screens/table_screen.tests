@@ -1,6 +1,6 @@
 import json
 import test_tabs { BrowserTab, css, open_tab }
-import ../helpers { answer_survey, heard, open_with, text_of }
+import ../helpers { answer_survey, heard, open_with, save_table, text_of }
 
 with test_tabs
 
@@ -22,8 +22,7 @@ test "a saved table is read back, and is the one that's asked about" {
 
 test "a table with a mistake isn't saved, and the caret goes to its line" {
   tab = open_tab("/?screen=table")
-  tab.type(field, "left: plus\nright: plus\nleft: times")
-  tab.click("Save table")
+  save_table(tab, "left: plus\nright: plus\nleft: times")
   message = "Line 2: “plus” is already in the table. Give each operator a name of its own."
   expect text_of(tab, "#table-problem") == message and heard(tab) == "Not saved. {message}"
   expect tab.is_visible("In use: Sprout")
@@ -64,8 +63,7 @@ test "old answers are judged by a new table" {
   tab.click("Drill")
   expect text_of(tab, "h2") == "1 pair to go"
   tab.click("Table")
-  tab.type(field, "postfix: squared\nprefix: not")
-  tab.click("Save table")
+  save_table(tab, "postfix: squared\nprefix: not")
   tab.click("Drill")
   expect text_of(tab, "h2") == "Nothing left to drill"
 }
@@ -128,7 +126,7 @@ test "a preset asks before it takes the place of a designer's saved table" {
 test "a preset says what it would replace, and only fills the field" {
   mine = "language: Mine\nleft: plus"
   tab = open_tab("/?screen=table")
-  save(tab, mine)
+  save_table(tab, mine)
   tab.click("C")
   expect tab.is_visible("Replace your table?")
   expect tab.is_visible("Only one table is kept, so yours will be gone once you save this one.")
@@ -159,11 +157,9 @@ test "no single button puts a designer's own table out of the field without aski
 
 test "a name with an underscore is checked as it's heard, and asked as it was typed" {
   tab = open_tab("/?screen=table")
-  tab.type(field, "left: bit_and\nleft: bit and")
-  tab.click("Save table")
+  save_table(tab, "left: bit_and\nleft: bit and")
   expect heard(tab).starts_with("Not saved. Line 2: “bit and” is already in the table.")
-  tab.type(field, "left: bit_and\nleft: plus")
-  tab.click("Save table")
+  save_table(tab, "left: bit_and\nleft: plus")
   expect heard(tab).starts_with("Saved.")
   tab.click("Questions")
   var questions = List<Text>()
@@ -175,18 +171,13 @@ test "a name with an underscore is checked as it's heard, and asked as it was ty
   expect questions.has("x bit_and y plus z")
 }
 
-fn save(tab: BrowserTab, text: Str) {
-  tab.type(field, text)
-  tab.click("Save table")
-}
-
 test "a round is counted, announced and listed" {
   tab = open_tab("/?screen=table")
   expect tab.count(css("#round-size, .round-pairs, #suggestion")) == 0
   help = tab.texts(css("#round-help li"))
   expect help[0].starts_with("“round: levels” pairs") and help[1].starts_with("“ask: equals,")
 
-  save(tab, "{Preset.sprout.text}\nround: levels")
+  save_table(tab, "{Preset.sprout.text}\nround: levels")
   counts = "7 operators on 7 levels, for 35 questions, with 9 in the short round."
   expect heard(tab) == "Saved. Sprout has {counts}" and text_of(tab, "#summary") == counts
   expect text_of(tab, "#round-size") == "Learners are first asked 9 questions, about:"
@@ -202,19 +193,19 @@ test "a long table gets a suggestion, until it has a round" {
   expect text_of(tab, "#suggestion")
     == "This table has a lot of questions. Add the line “round: levels” for a short round of 15 questions."
 
-  save(tab, "ask: bit_and, equals, and\n{Preset.c.text}")
+  save_table(tab, "ask: bit_and, equals, and\n{Preset.c.text}")
   tab.reload()
   expect text_of(tab, "#summary").ends_with("72 questions, with 6 in the short round.")
   expect tab.count(css("#suggestion")) == 0
-  save(tab, "{tab.value(field)}\nask: equals, bit and\nask: plus")
+  save_table(tab, "{tab.value(field)}\nask: equals, bit and\nask: plus")
   expect heard(tab).ends_with("with 7 in the short round.")
-  save(tab, "{tab.value(field)}\nround: levels")
+  save_table(tab, "{tab.value(field)}\nround: levels")
   expect heard(tab).ends_with("with 18 in the short round.")
 }
 
 test "a table whose round has a mistake isn't saved" {
   tab = open_tab("/?screen=table")
-  save(tab, "{Preset.sprout.text}\nask: plus, modulo")
+  save_table(tab, "{Preset.sprout.text}\nask: plus, modulo")
   expect heard(tab) == "Not saved. Line 9: no operator in the table is named “modulo”."
   expect text_of(tab, "#summary") == "7 operators on 7 levels, for 35 questions."
 }

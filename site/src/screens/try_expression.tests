@@ -1,5 +1,5 @@
 import test_tabs { css, open_tab }
-import ../helpers { heard, text_of }
+import ../helpers { heard, save_table, text_of }
 
 with test_tabs
 
@@ -15,8 +15,7 @@ test "an expression is grouped in brackets and in steps, and again when the tabl
   expect text_of(tab, "#grouping") == "(negative (a power 2)) plus b"
   expect tab.texts(css("#steps li")) == steps and heard(tab) == steps.join(" ")
 
-  tab.type(css("#table-text"), "left: plus\nprefix: negative -\nleft: power **")
-  tab.click("Save table")
+  save_table(tab, "left: plus\nprefix: negative -\nleft: power **")
   expect text_of(tab, "#grouping") == "(negative a) power (2 plus b)"
 }
 
