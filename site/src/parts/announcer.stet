@@ -26,15 +26,23 @@ pub view Announcer() {
   <div id="announcer" class="sr-only" role="status"><p key={@message_count}>{@message}</p></div>
 }
 
-// `spoken` is what R would say, and `known` is what it was when the learner was last here. This tab
-// announces its own changes as it makes them, so any other is from another tab.
-pub view OutsideChanges(spoken: Str, edit known: Text) {
+// Announces `spoken`, which is what R would now say. OutsideChanges knows this tab's own changes by
+// a message that ends with those words, so any other words go in the `preface`.
+pub fn announce_question(spoken: Str, preface: Str = "") {
+  announce(if preface.is_empty() { spoken } else { "{preface} {spoken}" })
+}
+
+// Puts down to another tab any change to `spoken` that hasn't had its `announce_question`.
+pub view OutsideChanges(spoken: Str) {
+  // What it was when the learner was last here.
+  var known: Text = spoken
+
   task announce_changes {
     run while tab.visible
     restart on spoken
 
     if spoken != @known and not @message.ends_with(spoken) {
-      announce("Another tab has changed this question. {spoken}")
+      announce_question(spoken, preface: "Another tab has changed this question.")
     }
 
     @known = spoken

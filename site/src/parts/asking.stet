@@ -6,9 +6,10 @@ import ../rules/question { Question }
 import ../rules/reply { Reply }
 import ./announcer { announce }
 
-// The whole question, as it's announced.
-pub fn prompt(question: Question) -> Text {
-  "{question.spoken()}. Which is first? 1: {question.part(:left)}. 2: {question.part(:right)}."
+// A screen's heading and its question, if it has one, as they're announced.
+pub fn prompt(heading: Str, question: Question?) -> Text {
+  asked = question else return "{heading}."
+  "{heading}. {asked.spoken()}. Which is first? 1: {asked.part(:left)}. 2: {asked.part(:right)}."
 }
 
 pub const out_of_date = "Another tab has changed these answers, so that one wasn’t counted."

@@ -1,6 +1,6 @@
 // The drill. Feedback on an answer stays until the learner moves on.
 import icons { Icon }
-import ../parts/announcer { OutsideChanges, ReadAloudSwitch, announce }
+import ../parts/announcer { OutsideChanges, ReadAloudSwitch, announce, announce_question }
 import ../parts/asking { Choices, ReplyField, out_of_date, prompt, reply_for_key }
 import ../parts/figure { Figure }
 import ../parts/screen { Screen }
@@ -30,27 +30,21 @@ live heading = if @due_count == 0 {
   "{@due_count.with_noun("pair", "pairs")} to go"
 }
 
-live spoken = if @question is some(question) {
-  "{@heading}. {prompt(question)}"
-} else {
-  "{@heading}."
-}
-
-// Feedback goes when another tab switches learner, but what was last asked has to outlast that.
 pub view DrillScreen() {
-  var known = @spoken
-
-  <Drill key={saved.learner.id} known={edit @known}/>
-}
-
-view Drill(edit known: Text) {
   var feedback: Feedback? = none
-  live repeated = @feedback?.spoken() else @spoken
+  live spoken = @feedback?.spoken() else prompt(@heading, @question)
+
+  // Another tab may switch to another learner, and the screen then starts over.
+  task forget_feedback {
+    restart on saved.learner.id
+
+    @feedback = none
+  }
 
   fn handle(reply: Reply, was_typed: Bool = false) {
     match reply {
       :choose(side) => choose(side, was_typed)
-      :repeat => announce(@repeated)
+      :repeat => announce_question(@spoken)
       :undo => announce("Answers in the drill can’t be taken back.")
     }
   }
@@ -58,21 +52,24 @@ view Drill(edit known: Text) {
   fn choose(side: Side?, was_typed: Bool) {
     if @feedback is not none { return }
     asked = @question else return
-    if not saved.record(asked, side, :drill) { return announce("{out_of_date} {@spoken}") }
-    given = Feedback { question: asked, chosen: side, was_typed }
-    announce(given.spoken())
-    @feedback = given
+    if not saved.record(asked, side, :drill) {
+      return announce_question(@spoken, preface: out_of_date)
+    }
+
+    @feedback = Feedback { question: asked, chosen: side, was_typed }
+    announce_question(@spoken)
   }
 
   // The focus never goes to a choice, where a second Enter would answer.
   fn move_on(given: Feedback) {
     @feedback = none
-    announce(@spoken)
+    announce_question(@spoken)
     Window.focus(if given.was_typed and @question is not none { "reply" } else { "drill-heading" })
   }
 
-  <OutsideChanges spoken={@repeated} known={edit @known}/>
+  <OutsideChanges spoken={@spoken}/>
   <Screen
+    key={saved.learner.id}
     title="Drill the pairs that differ"
     lead="These are the pairs that you had differently from the table, or weren’t sure of. A question that you missed is settled once you get it right twice in a row."
     ends_undo={true}
@@ -81,7 +78,7 @@ view Drill(edit known: Text) {
     <section class="card question" aria-labelledby="drill-heading">
       <header>
         <h2 id="drill-heading" tabindex="-1">{@heading}</h2>
-        <ReadAloudSwitch opening={@repeated}/>
+        <ReadAloudSwitch opening={@spoken}/>
       </header>
       if @feedback is some(given) {
         <Figure question={given.question} marked={given.question.correct()}/>

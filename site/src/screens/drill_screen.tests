@@ -115,8 +115,12 @@ test "feedback doesn't stay for another learner, when another tab switches to th
   tab = open_drill()
   tab.press("2")
   expect tab.count(css(".verdict")) == 1
-  add_learner(open_tab("/"), "Ada")
+  other = open_tab("/")
+  add_learner(other, "Ada")
   expect tab.count(css(".verdict")) == 0 and text_of(tab, "h2") == "Nothing left to drill"
+  expect tab.is_focused(css("h1"))
+  for target in ["Learners", "Switch to Learner 1"] { other.click(target) }
+  expect tab.count(css(".verdict")) == 0 and asked(tab) == "not y squared"
 }
 
 test "U takes nothing back in the drill, and R then repeats the verdict" {

@@ -1,5 +1,5 @@
 // The first screen, which asks what the learner expects.
-import ../parts/announcer { OutsideChanges, ReadAloudSwitch, announce }
+import ../parts/announcer { OutsideChanges, ReadAloudSwitch, announce, announce_question }
 import ../parts/asking { Choices, ReplyField, out_of_date, prompt, reply_for_key }
 import ../parts/figure { Figure }
 import ../parts/screen { Screen }
@@ -31,16 +31,12 @@ fn place_in(progress: Progress) -> Text {
   "{(progress.answered + 1).with_commas()} of {progress.total.with_commas()}"
 }
 
-live spoken = if @question is some(question) {
-  "{@heading}. {prompt(question)}"
-} else {
-  "{@heading}."
-}
+live spoken = prompt(@heading, @question)
 
 fn handle(reply: Reply) {
   match reply {
     :choose(side) => choose(side)
-    :repeat => announce(@spoken)
+    :repeat => announce_question(@spoken)
     :undo => undo()
   }
 }
@@ -48,26 +44,27 @@ fn handle(reply: Reply) {
 fn choose(side: Side?) {
   :ask(asked, stage) = @step else return
   is_counted = saved.record(asked, side, stage)
-  announce(if is_counted { @spoken } else { "{out_of_date} {@spoken}" })
+  announce_question(@spoken, preface: if is_counted { "" } else { out_of_date })
   if @question is none { Window.focus("question-heading") }
 }
 
 // The button goes away. The focus never goes to a choice, where a second Enter would answer.
 fn keep_going() {
   saved.keep_going()
-  announce(@spoken)
+  announce_question(@spoken)
   Window.focus("question-heading")
 }
 
 fn undo() {
-  if @undoable is not none and saved.take_back_answer() { return announce("Taken back. {@spoken}") }
+  if @undoable is not none and saved.take_back_answer() {
+    return announce_question(@spoken, preface: "Taken back.")
+  }
+
   announce(if @is_final { why_final } else { "There’s no answer to take back." })
 }
 
 pub view SurveyScreen() {
-  var known = @spoken
-
-  <OutsideChanges spoken={@spoken} known={edit @known}/>
+  <OutsideChanges spoken={@spoken}/>
   <Screen
     title="Which part is worked out first?"
     lead="These are the operators of {saved.table.language}. Say what you’d expect, and the page will piece together the order you believe in. Nothing is timed or marked."
