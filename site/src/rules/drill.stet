@@ -112,7 +112,7 @@ fn questions_to_drill(answers: [Answer], pair: Pair) -> List<Question> {
 
 // Why the table's answer is what it is.
 pub fn explain(question: Question) -> Text {
-  pair = Pair { first: question.left, second: question.right }
+  pair = question.pair()
   reason = describe(pair, table_order(pair))
   "In the table, {reason}. So it groups as {question.expression().bracketed()}."
 }

@@ -23,11 +23,30 @@ pub fn Side.other(self) -> Side {
 
 pub data Question { left: Entry, right: Entry } where can_meet(left, right)
 
+// Whether both want the value that's between them.
 fn can_meet(left: Entry, right: Entry) -> Bool {
   claim result == (left.kind != :postfix and right.kind != :prefix)
 
   left.operator().takes_right_value() and right.operator().takes_left_value()
 }
+
+// Whether they can meet at least one way round. Two prefix operators never do, nor do two postfix
+// ones.
+pub fn can_be_paired(a: Entry, b: Entry) -> Bool {
+  claim result == not Pair { first: a, second: b }.questions().is_empty()
+
+  can_meet(a, b) or can_meet(b, a)
+}
+
+pub fn has_a_question(table: Table) -> Bool {
+  table.entries.any(left => table.entries.any(right => can_meet(left, right)))
+}
+
+// The same two operators the other way round, if they can stand so.
+pub fn Question.mirror(self) -> Question? { question_of(@right, @left) }
+
+// Its two operators in the order that it says them, which may not be the table's.
+pub fn Question.pair(self) -> Pair { Pair { first: @left, second: @right } }
 
 // The side that the table works out first.
 pub fn Question.correct(self) -> Side {
@@ -57,8 +76,9 @@ pub fn Question.part(self, side: Side) -> Text {
   }
 }
 
-// Two operators in the table's order. An infix operator also makes a pair with itself, since
-// "x minus y minus z" has two ways to go.
+// Two operators, in the table's order if they're from `pairs_in`, or in a question's if they're
+// from `Question.pair`. An infix operator also makes a pair with itself, since "x minus y minus z"
+// has two ways to go.
 pub data Pair { first: Entry, second: Entry }
 
 pub fn Pair.is_repeat(self) -> Bool { @first == @second }
@@ -114,8 +134,7 @@ spec fn is_listed_if_asked(first: Entry, second: Entry, pairs: [Pair]) -> Bool {
   }
 }
 
-// Every pair that has a question. Two prefix operators never want the same value, and nor do two
-// postfix ones.
+// Every pair that has a question, with its operators in the table's order.
 pub fn pairs_in(table: Table) -> List<Pair> {
   // No two operators that can want the same value are left out,
   claim every question: Question {
@@ -151,8 +170,7 @@ pub fn pairs_in(table: Table) -> List<Pair> {
           or (pair.first == first and table.entries[at..at + offset].has(pair.second))
       }
 
-      pair = Pair { first, second }
-      if not pair.questions().is_empty() { pairs.push(pair) }
+      if can_be_paired(first, second) { pairs.push(Pair { first, second }) }
     }
   }
 

@@ -42,8 +42,7 @@ fn first_reaction(answers: [Answer], question: Question) -> Reaction {
   claim (result == :surprised) == first_missed(answers, question)
 
   at = answers.find_where(answer => answer.is_to(question)) else return :not_asked
-  pair = Pair { first: question.left, second: question.right }
-  if pair.backward() is some(mirror) and is_answered_twice(answers[..at], mirror) {
+  if question.mirror() is some(mirror) and is_answered_twice(answers[..at], mirror) {
     return :not_asked
   }
 

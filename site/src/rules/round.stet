@@ -1,6 +1,8 @@
 // The short round: the pairs that designers want everyone to answer first.
 import ./operators { Entry, Table }
-import ./question { Pair, Question, asks_about, has_no_pair_twice, is_from, pairs_in }
+import ./question {
+  Pair, Question, asks_about, can_be_paired, has_no_pair_twice, is_from, pairs_in,
+}
 
 // What one line of a table's text asks for. The names are spelled as the table has them.
 pub type Request = levels | ask(names: List<Text>)
@@ -33,12 +35,6 @@ fn is_nearest(table: Table, entry: Entry, to: Entry) -> Bool {
 
 fn is_between(entry: Entry, a: Entry, b: Entry) -> Bool {
   a.level < entry.level < b.level or b.level < entry.level < a.level
-}
-
-fn can_be_paired(a: Entry, b: Entry) -> Bool {
-  claim result == not Pair { first: a, second: b }.questions().is_empty()
-
-  (a.kind, b.kind) is not (:prefix, :prefix) | (:postfix, :postfix)
 }
 
 // A table and its round, which has no pairs if none was set. The round isn't part of the table, so

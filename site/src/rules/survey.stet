@@ -65,13 +65,16 @@ spec fn is_in_the_round(plan: Plan, answers: [Answer]) -> Bool {
 }
 
 fn priority_of(question: Question, answers: [Answer], reach: Reach) -> Priority {
-  pair = Pair { first: question.left, second: question.right }
-  if pair.backward() is some(mirror) and is_answered(answers, mirror) {
+  if question.mirror() is some(mirror) and is_answered(answers, mirror) {
     is_recent = is_answered(answers.last_items(echo_distance), mirror)
     return if is_recent { :would_be_an_echo } else { :completes_a_pair }
   }
 
-  if is_heading_against_the_table(pair, reach) { :heads_against_the_table } else { :fresh }
+  if is_heading_against_the_table(question.pair(), reach) {
+    :heads_against_the_table
+  } else {
+    :fresh
+  }
 }
 
 // Whether the learner's other beliefs, chained together, would order this pair as the table

@@ -7,7 +7,9 @@
 //     ask: negative, times
 import unicode
 import ./operators { Entry, Kind, Table }
-import ./question { left_value, middle_value, questions_in, right_value, value_names }
+import ./question {
+  has_a_question, left_value, middle_value, questions_in, right_value, value_names,
+}
 import ./round { Plan, Request }
 import ./words
 
@@ -200,11 +202,6 @@ pub fn suggested_round_size(text: Str) -> Int? {
   if plan.has_round() or questions_in(plan.table).size <= many_questions { return none }
   suggested = read("{text}\nround: levels") catch _ { return none }
   suggested.round_questions().size
-}
-
-fn has_a_question(table: Table) -> Bool {
-  operators = table.operators()
-  operators.any(it => it.takes_right_value()) and operators.any(it => it.takes_left_value())
 }
 
 pub fn Problem.message(self) -> Text {
