@@ -44,24 +44,32 @@ pub data Problem { line: Int?, flaw: Flaw }
 // Names are checked as a listener gets them, to whom an underscore may be a space.
 fn as_heard(name: Str) -> Text { name.replace("_", " ").words().list().join(" ") }
 
-pub fn read(text: Str) -> Plan { read_with(text, heard: as_heard) }
+type Underscores = as_spaces | unchecked
+
+pub fn read(text: Str) -> Plan { read_with(text, underscores: :as_spaces) }
 
 // Reads a table that has been saved, or put in a link. Its underscores may never have been checked,
 // and it has to open all the same, since there may be answers about it.
-pub fn reopen(text: Str) -> Plan { read_with(text, heard: name => "{name}") }
+pub fn reopen(text: Str) -> Plan { read_with(text, underscores: :unchecked) }
+
+// An operator as it's written on a line. The checks on its name go by `heard`.
+data Written { entry: Entry, heard: Text, line: Int }
+
+// The levels that have been read so far.
+data Draft { underscores: Underscores, table: Table, written: List<Written> = [] }
 
 // A line that sets the round. It's read last, since it may name operators that come after it.
 data RoundLine { number: Int, is_ask: Bool, rest: Text }
 
-fn read_with(text: Str, heard: fn(Str) -> Text) -> Plan {
-  var table = Table("your language"), level_lines = List<Int>(), round_lines = List<RoundLine>()
+fn read_with(text: Str, underscores: Underscores) -> Plan {
+  var draft = Draft { underscores, table: Table("your language") }, round_lines = List<RoundLine>()
   for index, line in text.lines() {
     if words.split(line).is_empty() { continue }
     (label, rest) = line.cut(':')
     word = unicode.name_key(label)
     if word == "language" {
       name = unicode.trim(rest else "")
-      if not name.is_empty() { table.rename(name) }
+      if not name.is_empty() { draft.table.rename(name) }
       continue
     }
 
@@ -70,19 +78,18 @@ fn read_with(text: Str, heard: fn(Str) -> Text) -> Plan {
       continue
     }
 
-    level_lines.push(index + 1)
-    add_level(edit table, level_lines.size, label, rest else "", heard) catch flaw {
+    draft.add_level(label, rest else "", line: index + 1) catch flaw {
       fail Problem { line: index + 1, flaw }
     }
   }
 
-  for entry in table.entries {
-    flaw = second_reading(table, entry, heard) else continue
-    fail Problem { line: level_lines[entry.level - 1], flaw }
+  for operator in draft.written {
+    flaw = second_reading(operator, among: draft.written) else continue
+    fail Problem { line: operator.line, flaw }
   }
 
-  plan = read_round(table, round_lines)
-  if not has_a_question(table) { fail Problem { line: none, flaw: :nothing_to_ask } }
+  plan = read_round(draft.table, round_lines)
+  if not has_a_question(draft.table) { fail Problem { line: none, flaw: :nothing_to_ask } }
   plan
 }
 
@@ -130,17 +137,16 @@ fn split_at_commas(operators: Str) -> List<Str> {
   written
 }
 
-fn add_level(edit table: Table, level: Int, label: Str, operators: Str, heard: fn(Str) -> Text) {
+fn Draft.add_level(edit self, label: Str, operators: Str, line: Int) {
   kind = read_kind(label)
+  level = (@table.entries.last()?.level else 0) + 1
   for part in split_at_commas(operators) {
-    entry = read_entry(part.trim(), kind, level, heard)
-    if table.entries.size == max_operators { fail Flaw.too_many }
-    if table.entries.any(other => heard(other.name) == heard(entry.name)) {
-      fail Flaw.name_taken(entry.name)
-    }
-
-    check_symbol(table, entry)
-    if not table.add(entry) { panic("a new name on a level of its own kind always fits") }
+    (entry, heard) = @read_entry(part.trim(), kind, level)
+    if @table.entries.size == max_operators { fail Flaw.too_many }
+    if @written.any(other => other.heard == heard) { fail Flaw.name_taken(entry.name) }
+    check_symbol(@table, entry)
+    if not @table.add(entry) { panic("a new name on a level of its own kind always fits") }
+    @written.push(Written { entry, heard, line })
   }
 }
 
@@ -150,15 +156,17 @@ fn read_kind(label: Str) -> Kind {
   Kind.from_name(word) else fail Flaw.unknown_kind
 }
 
-fn read_entry(written: Str, kind: Kind, level: Int, heard: fn(Str) -> Text) -> Entry {
-  var parts = words.split(written)
+// Returns the entry, and its name as it's checked.
+fn Draft.read_entry(self, text: Str, kind: Kind, level: Int) -> (Entry, Text) {
+  var parts = words.split(text)
   symbol = if words.is_symbol(parts[parts.size - 1]) { parts.pop() } else { none }
   name = parts.join(" ")
-  if heard(name).is_empty() { fail Flaw.unnamed(written) }
-  if parts.any(part => words.is_symbol(part)) { fail Flaw.symbol_inside_name(written) }
-  if heard(name).words().list().any(word => value_names.has(word)) { fail Flaw.names_a_value(name) }
-  if written.has('(') or written.has(')') { fail Flaw.brackets(name) }
-  Entry { name, symbol, kind, level }
+  heard = if @underscores == :as_spaces { as_heard(name) } else { name }
+  if heard.is_empty() { fail Flaw.unnamed(text) }
+  if parts.any(part => words.is_symbol(part)) { fail Flaw.symbol_inside_name(text) }
+  if heard.words().list().any(word => value_names.has(word)) { fail Flaw.names_a_value(name) }
+  if text.has('(') or text.has(')') { fail Flaw.brackets(name) }
+  (Entry { name, symbol, kind, level }, heard)
 }
 
 // A prefix operator comes where a value is due, and the others come after a value. Two operators
@@ -174,19 +182,20 @@ fn check_symbol(table: Table, entry: Entry) {
   }
 }
 
-// Finds two operators that, said one after the other, could be taken for `entry`. With "is", "not"
-// and "is not" in one table, "x is not y" would have two groupings.
-fn second_reading(table: Table, entry: Entry, heard: fn(Str) -> Text) -> Flaw? {
-  whole = "{heard(entry.name)} "
-  for first in table.entries {
-    if not come_in_one_place(first, entry) { continue }
-    rest = whole.strip_prefix("{heard(first.name)} ") else continue
+// Finds two operators that, said one after the other, could be taken for `operator`. With "is",
+// "not" and "is not" in one table, "x is not y" would have two groupings.
+fn second_reading(operator: Written, among: [Written]) -> Flaw? {
+  whole = "{operator.heard} "
+  for first in among {
+    if not come_in_one_place(first.entry, operator.entry) { continue }
+    rest = whole.strip_prefix("{first.heard} ") else continue
     if rest.is_empty() { continue }
-    for second in table.entries {
-      can_follow = first.operator().takes_right_value() == (second.kind == :prefix)
-      next = "{heard(second.name)} "
-      sounds_alike = rest.starts_with(next) or next.starts_with(rest)
-      if can_follow and sounds_alike { return :heard_two_ways(entry.name, first.name, second.name) }
+    for second in among {
+      can_follow = first.entry.operator().takes_right_value() == (second.entry.kind == :prefix)
+      next = "{second.heard} "
+      if can_follow and (rest.starts_with(next) or next.starts_with(rest)) {
+        return :heard_two_ways(operator.entry.name, first.entry.name, second.entry.name)
+      }
     }
   }
 
