@@ -16,7 +16,7 @@ pub fn read(question: Question, typed: Str) -> Reply? {
     else => true
   }
 
-  text = words.split(typed).join(" ")
+  text = words.tidy(typed)
   if text is not "1" | "2" | "3" | "r" | "u" and named_side(question, text) is some(side) {
     return :choose(side)
   }

@@ -238,7 +238,7 @@ fn number_in(line: Str) -> Int? { unicode.trim(try line.strip_prefix(number_labe
 data Asked { left: Operator, right: Operator, left_part: Text, right_part: Text }
 
 fn question_in(text: Str) -> Asked? {
-  expression = tidy(text)
+  expression = words.tidy(text)
   (before, some(after)) = expression.cut_text(" {middle_value} ") else return none
   left = match before.strip_prefix("{left_value} ") {
     some(name) => Operator { name, position: :infix }
@@ -258,7 +258,7 @@ fn question_in(text: Str) -> Asked? {
 fn answer_in(line: Str) -> Answer? {
   (question, some(reply)) = line.cut(':') else return none
   Asked { left, right, left_part, right_part } = try question_in(question)
-  chosen = tidy(reply)
+  chosen = words.tidy(reply)
   if chosen == left_part { return Answer { left, right, chosen: :left } }
   if chosen == right_part { return Answer { left, right, chosen: :right } }
   if chosen == "not sure" { Answer { left, right, chosen: none } } else { none }
@@ -275,7 +275,7 @@ fn calls_for_refusal(line: Str) -> Bool {
   asked = question_in(question) else return false
   if unicode.lower(question) != question { return false }
   if asked.left.position == :infix or asked.right.position == :infix { return true }
-  chosen = tidy(reply else "")
+  chosen = words.tidy(reply else "")
   not chosen.is_empty() and [asked.left_part, asked.right_part, "not sure"].any(choice => {
     choice.starts_with(chosen) or chosen.starts_with(choice)
   })
@@ -292,8 +292,6 @@ fn calls_for_a_warning(line: Str) -> Bool {
   values = value_names.count(value => spaced.words().list().has(value))
   values + (if line.has(':') { 1 } else { 0 }) >= 2
 }
-
-fn tidy(text: Str) -> Text { words.split(text).join(" ") }
 
 pub fn Contents.warning(self) -> Text? {
   warning = "Line {try @doubtful_lines.first()} looks like an answer, but wasn’t added."

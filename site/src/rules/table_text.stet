@@ -119,7 +119,7 @@ fn read_request(table: Table, line: RoundLine) -> Request {
 
   var names = List<Text>()
   for part in split_at_commas(line.rest) {
-    name = words.split(part).join(" ")
+    name = words.tidy(part)
     wanted = as_heard(name)
     entry = table.entries.first_where(it => as_heard(it.name) == wanted)
       else fail Flaw.unknown_name(part.trim())

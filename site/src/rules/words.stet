@@ -1,4 +1,4 @@
-// Splitting typed text into words and symbols, and joining words into a sentence.
+// Splitting typed text into words and symbols.
 import unicode
 
 // Splits "-Total**2" into "-", "total", "**" and "2". An accent comes out the same however it was
@@ -14,6 +14,9 @@ pub fn split(text: Str) -> List<Text> {
   spaced.words().list().map(word => "{word}")
 }
 
+// The text's words and symbols, with one space between each and the next.
+pub fn tidy(text: Str) -> Text { split(text).join(" ") }
+
 fn is_symbol_char(letter: Char) -> Bool {
   letter != '_' and unicode.is_punctuation_or_symbol(letter)
 }
@@ -27,3 +30,4 @@ pub fn is_symbol(word: Str) -> Bool { word.char_list().any(is_symbol_char) }
 
 expect split(" -Total**2\u{a0}plus my_sum ") == ["-", "total", "**", "2", "plus", "my_sum"]
 expect split("größer ≥") == ["größer", "≥"]
+expect tidy(" Y  Times*z ") == "y times * z"
