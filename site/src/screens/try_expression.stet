@@ -14,14 +14,15 @@ fn outcome_of(text: Str) -> Outcome {
   :grouped(found)
 }
 
+fn sentences_for(found: Expression) -> List<Text> {
+  steps = found.steps()
+  List.filled_by(steps.size, at => "Result {at + 1} is {steps[at]}.")
+}
+
 fn spoken(outcome: Outcome) -> Text {
   match outcome {
     :refused(message) => message
-    :grouped(found) => {
-      var parts = List<Text>()
-      for at, step in found.steps() { parts.push("Result {at + 1} is {step}.") }
-      parts.join(" ")
-    }
+    :grouped(found) => sentences_for(found).join(" ")
   }
 }
 
@@ -64,7 +65,7 @@ view Steps(found: Expression) {
   <div class="card stack">
     <p id="grouping" class="grouped">{found.bracketed()}</p>
     <ul id="steps">
-      for at, step in found.steps() key at { <li>"Result {at + 1} is {step}."</li> }
+      for at, sentence in sentences_for(found) key at { <li>{sentence}</li> }
     </ul>
   </div>
 }
