@@ -10,15 +10,6 @@ pub const streak_to_settle = 2
 // How many more right answers in a row a question needs. "Not sure" counts as a miss, and a
 // question that's never been missed needs none.
 pub fn answers_needed(answers: [Answer], question: Question) -> Int {
-  claim 0 <= result <= streak_to_settle
-  claim if choices_for(answers, question).last() is some(choice) and choice != question.correct() {
-    result == streak_to_settle
-  }
-
-  claim if choices_for(answers, question).all(choice => choice == question.correct()) {
-    result == 0
-  }
-
   // It takes two, however many misses came before.
   claim result
     == if was_missed(answers, question, ago: 1) {
