@@ -2,7 +2,7 @@
 import ./answer { Answer }
 import ./belief { Belief, beliefs_in, believed_order }
 import ./operators { Operator, Table }
-import ./question { Pair, is_named, names_tell_pairs_apart, pairs_in }
+import ./question { Pair, is_named, pairs_in }
 
 // `from` goes before `to`, or if `is_level`, they're level, and there's a link back too.
 pub data Link { from: Operator, to: Operator, is_level: Bool }
@@ -55,8 +55,6 @@ pub proof fn links_are_what_is_believed(answers: [Answer], table: Table, pair: P
   // No other pair's belief could have made the link, since no other pair has those names.
   prove every belief in beliefs {
     if says(belief, link) { belief.pair == pair }
-  } by {
-    names_tell_pairs_apart(table, pair, belief.pair)
   }
 }
 

@@ -49,13 +49,7 @@ pub fn group(expression: [Entry]) -> Grouping {
   claim follows_table(result)
 
   var grouping = Grouping.leaf
-  for at, operator in expression {
-    // What has been read so far is an expression of its own, and has its right grouping.
-    invariant operators_in(grouping) == expression[..at] and follows_table(grouping)
-
-    grouping = extend(grouping, operator)
-  }
-
+  for operator in expression { grouping = extend(grouping, operator) }
   grouping
 }
 

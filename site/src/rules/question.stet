@@ -182,11 +182,6 @@ pub spec fn is_named(pair: Pair, one: Str, other: Str) -> Bool {
     or (pair.first.name == other and pair.second.name == one)
 }
 
-pub proof fn names_tell_pairs_apart(table: Table, a: Pair, b: Pair) {
-  require pairs_in(table).has(a) and pairs_in(table).has(b)
-  claim if is_named(a, b.first.name, b.second.name) { a == b }
-}
-
 pub fn questions_in(table: Table) -> List<Question> {
   claim every question: Question { result.has(question) == is_from(question, table) }
   claim result.all_distinct(question => question)

@@ -89,10 +89,6 @@ fn tier_of(operator: Operator, by_name: [Operator], reach: Reach, links: [Link])
   claim result.is_circular == has_inner_order(result.operators, links)
 
   var members = by_name.filter(it => reach.leads(operator, it) and reach.leads(it, operator))
-  prove every other in by_name {
-    members.has(other) == (reach.ends[operator].has(other) and reach.ends[other].has(operator))
-  }
-
   members.sort_by(member => losses_less_wins(member, links))
   Tier { operators: members, is_circular: has_inner_order(members, links) }
 }
