@@ -289,7 +289,8 @@ fn calls_for_a_warning(line: Str) -> Bool {
     spaced.push_char(if letter == ':' or letter.is_space() { ' ' } else { letter })
   }
 
-  values = value_names.count(value => spaced.words().list().has(value))
+  parts = spaced.words().list()
+  values = value_names.count(value => parts.has(value))
   values + (if line.has(':') { 1 } else { 0 }) >= 2
 }
 
