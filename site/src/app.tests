@@ -1,11 +1,42 @@
 import test_tabs { BrowserTab, css, open_tab, role, wait }
 import ./helpers {
-  add_learner, answer_survey, asked, heard, open_with, sprout_round, text_of, type_reply,
+  add_learner, add_pasted, answer_survey, asked, follow, heard, open_with, save_table, sprout_round,
+  text_of, type_reply,
 }
 
 with test_tabs
 
 const screens: List<Text> = ["Questions", "Ranking", "Drill", "Table", "Surprises", "Learners"]
+
+test "the example in README.md runs as shown" {
+  designer = open_tab("/?screen=table")
+  save_table(designer, "language: Tiny\nprefix: negative -\nright: power **")
+  designer.click("Copy the link for learners")
+
+  learner = open_tab("/", browser: "private")
+  follow(learner, "/#{(designer.copied() else "").cut('#').1 else ""}")
+  for question in ["negative y power z", "x power y power z"] {
+    expect asked(learner) == question
+    learner.press("2")
+  }
+
+  learner.click("Learners")
+  learner.type("New name for Learner 1", "Ada")
+  for target in ["Rename", "Copy my answers"] { learner.click(target) }
+  sent = learner.copied() else ""
+  expect sent.starts_with("Answers from: Ada\nLearner number: ")
+  expect sent.lines()[2..] == ["negative y power z: y power z", "x power y power z: y power z"]
+
+  designer.click("Learners")
+  add_pasted(designer, sent)
+  expect heard(designer) == "Added Ada, with 2 answers."
+  designer.click("Surprises")
+  expect designer.texts(css(".surprises h3, .surprises p")) == [
+    "In the table, “negative” goes before “power”.",
+    "Surprised 1 of 1 learner asked.",
+    "In “negative y power z”, 1 expected “y power z” first.",
+  ]
+}
 
 fn tab_to(tab: BrowserTab, target: Str, key: Str = "tab") {
   for _ in 0..20 {
